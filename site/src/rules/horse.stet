@@ -1,5 +1,6 @@
 // One horse: how far it strides, and how likely it is to hiccup.
 import ./move { Pressure }
+import ./rounding { divide_rounded }
 
 pub const gate = 0
 pub const finish = 20
@@ -40,6 +41,11 @@ table cold_risk(pressure: Pressure) -> Int {
 pub fn Horse.risk(self, pressure: Pressure) -> Risk { cold_risk(pressure) + @heat }
 
 pub fn percent(risk: Risk) -> Int { risk * 100 / slot_count }
+
+// What a gamble is worth over all of the wheel's slots, to the nearest whole number.
+pub fn average(risk: Risk, clean: Int, hiccup: Int) -> Int {
+  divide_rounded(risk * hiccup + (slot_count - risk) * clean, slot_count)
+}
 
 pub proof fn more_pressure_is_longer_and_riskier(horse: Horse, low: Pressure, high: Pressure) {
   require low < high

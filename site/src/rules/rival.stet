@@ -1,0 +1,38 @@
+// The opponents. Each sees the field and nothing else.
+import ./field { Field }
+import ./horse { max_heat }
+import ./move { Move, max_pressure }
+import ./search
+import ./turn { Decision }
+
+pub table Rival | label: Str   | manner: Str {
+  jack          | "Mad Jack"   | "Always full pressure. Vents only when the rivets glow."
+  pym           | "Miss Pym"   | "Minds her boilers, and thinks about your reply."
+  engine        | "The Engine" | "Searches four turns ahead, just as the stewards do."
+}
+
+// Returns none once the race is over.
+pub fn Rival.decide(self, field: Field) -> Decision? {
+  claim never uses Random
+  claim if result is some(decision) { decision.field == field }
+
+  best = match self {
+    :jack => flat_out(field)
+    :pym => best_move(field, 2)
+    :engine => best_move(field, 4)
+  }
+
+  Decision.of(field, try best)
+}
+
+fn best_move(field: Field, depth: search.Depth) -> Move? {
+  search.prospects(field, depth).max_by(prospect => prospect.expected())?.move
+}
+
+fn flat_out(field: Field) -> Move? {
+  moves = field.moves()
+  vent =
+    moves.first_where(move => move.order == :vent and field.horse(move.runner).heat == max_heat)
+  if vent is not none { return vent }
+  moves.filter(move => move.order == :stride(max_pressure)).min_by(move => field.risk(move))
+}

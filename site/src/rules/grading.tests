@@ -1,0 +1,26 @@
+import ./field { field_at, stride, with_horse }
+import ./horse { Horse }
+import ./turn { decide }
+
+expect [0, 1, 5, 6, 14, 15].map(grade_for)
+  == [:best, :sound, :sound, :doubtful, :doubtful, :mistake]
+
+test "playing safe when only a gamble can win is a mistake" {
+  // The gamble is worth -0.8, and three safe lengths lose by three.
+  assessment = assess(decide(field_at(20, 14, 20, 19), stride(:piston, 1)))
+  expect assessment.best().move == stride(:piston, 4)
+  expect assessment.cost() == 22 and assessment.grade() == :mistake
+  expect assessment.luck(false) == 0
+}
+
+test "the only way to win is never marked down, however long the odds" {
+  (heat, out) = (each(0..=10), each(4..=6))
+  field = with_horse(field_at(20, 0, 20, 19), :piston, Horse { at: 20 - out, heat })
+  expect assess(decide(field, stride(:piston, out - 2))).grade() is :best | :sound
+}
+
+test "a certain win is never marked down for want of a wider margin" {
+  (behind, heat) = (each(1..=8), each(0, 5, 10))
+  field = with_horse(field_at(20, 17, 3, 0), :rivet, Horse { at: 17 - behind, heat })
+  expect assess(decide(field, stride(:piston, 1))).grade() is :best | :sound
+}

@@ -1,0 +1,101 @@
+// The stewards' account of a whole race. All of its totals are from your point of view.
+import ./grading { Assessment, Grade }
+import ./move { Side }
+import ./search { Tenths }
+import ./turn { Turn }
+
+pub type Note { pub readonly turn: Turn, pub readonly assessment: Assessment }
+  claim @assessment.decision == @turn.decision
+
+pub fn Note.new(turn: Turn) -> Note {
+  claim result.turn == turn
+
+  Note { turn, assessment: grading.assess(turn.decision) }
+}
+
+pub fn Note.side(self) -> Side { @turn.decision.side() }
+
+pub fn Note.grade(self) -> Grade { @assessment.grade() }
+
+// These two are for whoever took the turn.
+pub fn Note.cost(self) -> Tenths { @assessment.cost() }
+
+pub fn Note.luck(self) -> Tenths { @assessment.luck(@turn.hiccuped()) }
+
+// However the wheel falls, the same decision gets the same grade, and costs the same.
+pub proof fn the_spin_never_changes_a_grade(first: Turn, second: Turn) {
+  require first.decision == second.decision
+  claim if Note(first) returns one {
+    if Note(second) returns other { one.grade() == other.grade() and one.cost() == other.cost() }
+  }
+}
+
+// What you've gained on the rival.
+pub data Gains { judgment: Tenths = 0, luck: Tenths = 0 }
+
+pub fn Note.gains(self) -> Gains {
+  match @side() {
+    :you => Gains { judgment: -@cost(), luck: @luck() }
+    :rival => Gains { judgment: @cost(), luck: -@luck() }
+  }
+}
+
+spec fn are_totals(gains: Gains, notes: [Note]) -> Bool {
+  gains.judgment == notes.sum(note => note.gains().judgment)
+    and gains.luck == notes.sum(note => note.gains().luck)
+}
+
+// The chart's points: your gains before the first turn, and then after each one.
+pub fn running_gains(notes: [Note]) -> List<Gains> {
+  claim result.size == notes.size + 1
+  claim every count in 0..=notes.size { are_totals(result[count], notes[..count]) }
+
+  var total = Gains {}
+  var points: List<Gains> = [total]
+  for done, note in notes {
+    invariant points.size == done + 1 and total == points[done]
+    invariant every count in 0..=done { are_totals(points[count], notes[..count]) }
+
+    total.judgment += note.gains().judgment
+    total.luck += note.gains().luck
+    points.push(total)
+  }
+
+  points
+}
+
+// Where the winning margin came from. The search only sees so far, and `unforeseen` is the part
+// that it can't put down to any choice or spin, along with the worth of moving first.
+pub data Ledger {
+  your_choices: Tenths,
+  rival_choices: Tenths,
+  your_spins: Tenths,
+  rival_spins: Tenths,
+  margin: Tenths,
+}
+
+pub fn Ledger.judgment(self) -> Tenths { @your_choices + @rival_choices }
+
+pub fn Ledger.luck(self) -> Tenths { @your_spins + @rival_spins }
+
+pub fn Ledger.unforeseen(self) -> Tenths { @margin - @judgment() - @luck() }
+
+pub fn ledger(notes: [Note]) -> Ledger {
+  // It agrees with the end of the chart.
+  claim are_totals(Gains { judgment: result.judgment(), luck: result.luck() }, notes)
+
+  margin = 10 * (notes.last()?.turn.outcome().lead(:you) else 0)
+  var totals = Ledger { your_choices: 0, rival_choices: 0, your_spins: 0, rival_spins: 0, margin }
+  for note in notes {
+    Gains { judgment, luck } = note.gains()
+    if note.side() == :you {
+      totals.your_choices += judgment
+      totals.your_spins += luck
+    } else {
+      totals.rival_choices += judgment
+      totals.rival_spins += luck
+    }
+  }
+
+  totals
+}

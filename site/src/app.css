@@ -1,0 +1,8 @@
+.page { background: none; color: inherit; max-width: 1240px; margin: 0 auto; padding: 0.75rem 1.25rem 2rem }
+header { display: flex; align-items: center; gap: 0.5rem }
+h1 { margin: 0 auto 0 0; font-size: clamp(1.05rem, 3vw, 1.9rem); line-height: 1.1 }
+h1 em { display: inline-block; color: var(--brass); transform: translateY(-0.1em) rotate(-3deg) }
+
+@media (max-width: 760px) {
+  .page { padding: 0.5rem 0.5rem 1.5rem }
+}

@@ -1,10 +1,8 @@
-import ./rules/field { Field }
-import ./screen
-import ./track/track { Track }
+import ./play/race_screen { RaceScreen }
 
 view Page() {
   <div class="page dark">
     <header><h1>"The " <em>"Hiccuping"</em> " Horse Race"</h1></header>
-    <main><Track course={screen.course} field={Field()}/></main>
+    <main><RaceScreen/></main>
   </div>
 }

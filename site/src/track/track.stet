@@ -6,6 +6,7 @@ import ./steam_horse { NameTag, SteamHorse }
 import ../rules/field { Field }
 import ../rules/horse { Horse, gate }
 import ../rules/move { Runner }
+import ../words { whereabouts }
 
 pub view Track(course: Course, field: Field) {
   live poses = Runner.all.map(runner => pose.standing(runner, field.horse(runner)))
@@ -44,12 +45,6 @@ view Figure(course: Course, runner: Runner, horse: Horse, pose: Pose) {
       </g>
     }
   </g>
-}
-
-pub fn whereabouts(horse: Horse) -> Text {
-  if horse.at == gate { return "in the gate" }
-  if horse.is_home() { return "home" }
-  if horse.is_aside { "on the verge at {horse.at}" } else { "at {horse.at}" }
 }
 
 fn describe(field: Field) -> Text {

@@ -1,0 +1,29 @@
+/* The track shrinks in a short window, so that the controls stay in sight. */
+.stage {
+  position: relative;
+  container-type: inline-size;
+  max-width: max(760px, (100dvh - 262px) * 1200 / 526);
+  margin: 0 auto 0.4rem;
+}
+
+h2 { margin: 0 0 0.2em; color: var(--brass); font-size: 1.45em; line-height: 1.15 }
+p { margin: 0 0 0.2em; line-height: 1.3 }
+[role=log] p:not(:last-child), .to-run { color: var(--faint) }
+.rival-horse { display: flex; justify-content: space-between; max-width: 15em }
+.rival-horse b { color: color-mix(in srgb, var(--livery), white 45%) }
+
+/* On a wide screen the words sit in the infield, on either side of the wheel. */
+@media (min-width: 761px) {
+  .commentary, .rival-stable { position: absolute; top: 41%; font-size: 1.27cqw; pointer-events: none }
+  .commentary { left: 17.5%; width: 24.5% }
+  .rival-stable { left: 60.5%; width: 23% }
+}
+
+@media (max-width: 760px) {
+  .stage { display: grid; grid-template-columns: 1fr auto; column-gap: 0.75rem; max-width: 520px; font-size: 0.8rem }
+  .stage > :global(svg) { grid-column: 1 / -1 }
+  .commentary { min-height: 6.2em }
+  h2 { font-size: 1.25em }
+  .rival-horse { gap: 0.6em }
+  .to-run { font-size: 0.9em }
+}

@@ -22,6 +22,8 @@ body {
   background: radial-gradient(120% 70% at 50% 15%, #20332d, #0f1715) #0f1715;
 }
 
+h1, h2, h3 { font-family: var(--font-heading) }
+
 /* Your stable is in blues, and the rival's is in reds. */
 .kettle { --livery: #35b5c4 }
 .piston { --livery: #6c97f0 }

@@ -3,34 +3,50 @@ import ./stable { HeatGauge, Stable }
 import ../game
 import ../rules/move { Runner }
 import ../screen
+import ../track/dial { Dial }
 import ../track/track { Track }
 import ../words
 
 pub view RaceScreen() {
   <div class="stage">
-    <Track course={screen.course} field={game.field}/>
+    <Track course={screen.course} field={game.field} playback={game.playback}><Wheel/></Track>
     <Commentary/>
     <RivalStable/>
   </div>
   <Stable/>
 }
 
-view Commentary() {
-  live turns = game.race.turns
+view Wheel() {
+  live last_turn = game.race.turns.last()
+  live risk = @last_turn?.decision.risk() else 0
 
+  <Dial
+    course={screen.course}
+    risk={@risk}
+    slot={if @risk > 0 { @last_turn?.slot } else { none }}
+    spun={game.playback?.spun() else 1.0}
+  />
+}
+
+fn headline() -> Text {
+  if game.playback is some(playing) { return words.move_name(playing.turn.decision.move) }
+  if game.winner is some(side) {
+    return if side == :you { "You win!" } else { "{game.rival.label} wins" }
+  }
+
+  if game.is_your_turn { "Your turn" } else { "{game.rival.label} is thinking…" }
+}
+
+view Commentary() {
   <div class="commentary">
-    <h2>
-      match game.winner {
-        some(:you) => "You win!"
-        some(:rival) => "{game.rival.label} wins"
-        none => if game.field.to_move == :you { "Your turn" } else { "{game.rival.label}’s turn" }
-      }
-    </h2>
+    <h2>{headline()}</h2>
     <div role="log">
-      if @turns.is_empty() {
+      if game.turns_told == 0 {
         <p>"Get both blue horses home first. More pressure goes further, but may hiccup."</p>
       }
-      for i in max(@turns.size - 2, 0)..@turns.size { <p>{words.commentary(@turns[i])}</p> }
+      for i in max(game.turns_told - 2, 0)..game.turns_told {
+        <p>{words.commentary(game.race.turns[i])}</p>
+      }
     </div>
   </div>
 }

@@ -16,6 +16,8 @@ pub data Course {
   // How far to the right of the bottom straight's middle the gate is.
   gate_shift: F64,
   horse_scale: F64,
+  dial: Point,
+  dial_scale: F64,
 }
 
 pub const wide = Course {
@@ -28,6 +30,8 @@ pub const wide = Course {
   radius: 170.0,
   gate_shift: 130.0,
   horse_scale: 1.0,
+  dial: Point { x: 600.0, y: 272.0 },
+  dial_scale: 1.0,
 }
 
 pub const compact = Course {
@@ -40,6 +44,8 @@ pub const compact = Course {
   radius: 110.0,
   gate_shift: 118.0,
   horse_scale: 0.82,
+  dial: Point { x: 320.0, y: 308.0 },
+  dial_scale: 1.55,
 }
 
 pub data Point { x: F64, y: F64 }

@@ -9,7 +9,7 @@
 .eye { fill: #fff6d8 }
 .shine { stroke: #fff6; stroke-width: 3; stroke-linecap: round }
 .grate { stroke: var(--ink); stroke-width: 1.5 }
-.tail, .rod { fill: none; stroke: #2c2623; stroke-width: 4; stroke-linecap: round; stroke-linejoin: round }
+.tail, .rod { fill: none; stroke: #6b645e; stroke-width: 4; stroke-linecap: round; stroke-linejoin: round }
 .tail { stroke-width: 3 }
 .far { filter: brightness(0.7) }
 .smoke circle { fill: #f6efe0; opacity: 0 }

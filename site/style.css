@@ -22,6 +22,7 @@ body {
   background: radial-gradient(120% 70% at 50% 15%, #20332d, #0f1715) #0f1715;
 }
 
+dialog { color: var(--cream); background: var(--panel); border: 1px solid var(--line) }
 h1, h2, h3 { font-family: var(--font-heading) }
 
 /* Your stable is in blues, and the rival's is in reds. */

@@ -1,5 +1,6 @@
-import test_tabs { css, open_tab, wait }
-import ./helpers { positions, pressure, vent }
+import test_tabs { css, open_blank_tab, open_tab, role, wait }
+import ./helpers { clean, open_race, positions, pressure, red, saved_race, vent }
+import ./rules/field { stride }
 
 with test_tabs
 
@@ -9,7 +10,9 @@ test "the race starts with four horses in the gate, and the odds on the buttons"
     == "Kettle is in the gate. Piston is in the gate. Cinder is in the gate. Rivet is in the gate."
   expect tab.texts(css(".kettle .order b")) == ["+3", "+4", "+5", "+6", "Vent"]
   expect tab.texts(css(".kettle .odds"))
-    == ["0% hiccup", "5% hiccup", "15% hiccup", "25% hiccup", "no heat"]
+    == ["0% hiccup", "5% hiccup", "15% hiccup", "25% hiccup", "no risk"]
+  expect tab.texts(css(".kettle .warming"))
+    == ["heat to 1", "heat to 2", "heat to 3", "heat to 4", "already cold"]
   expect tab.is_disabled(vent("kettle")) and tab.is_enabled(pressure("kettle", 4))
 }
 
@@ -25,7 +28,7 @@ test "you move, the rival answers, and heat raises the odds" {
     ("Hic! Cinder misfires at 25%, and kicks thin air.", "Left to run: you 37, Mad Jack 40"),
   ].has((theirs, tab.texts(css(".to-run"))[0]))
   expect tab.texts(css(".kettle .odds"))
-    == ["5% hiccup", "10% hiccup", "20% hiccup", "30% hiccup", "heat to 0"]
+    == ["5% hiccup", "10% hiccup", "20% hiccup", "30% hiccup", "no risk"]
   expect tab.texts(css(".rival-horse")) == ["Cinder Heat 4", "Rivet Heat 0"]
   expect tab.is_visible("Your turn") and tab.is_enabled(vent("kettle"))
 }
@@ -48,4 +51,86 @@ test "a double click takes one turn" {
   tab.double_click(pressure("kettle", 1))
   wait(10s)
   expect tab.texts(css(".kettle .heat")).last() == some("Heat 1")
+}
+
+test "pointing at a button chalks its stride, and sets the wheel without a needle" {
+  tab = open_tab("/")
+  tab.hover(pressure("kettle", 3))
+  expect tab.count(css(".slot.red")) == 3 and tab.count(css(".needle")) == 0
+  expect tab.attribute(css(".mark.stride"), "cx") == tab.attribute(css(".number", text: "5"), "x")
+  tab.hover(vent("kettle"))
+  expect tab.count(css(".plan")) == 0 and tab.count(css(".slot.red")) == 0
+  tab.focus(pressure("piston", 4))
+  expect tab.count(css(".plan.piston")) == 1 and tab.count(css(".slot.red")) == 5
+}
+
+test "the buttons warn of kicks, and a vent blows a neighbor aside" {
+  tab = open_race([
+    clean(stride(:kettle, 4)),
+    clean(stride(:cinder, 3)),
+    clean(stride(:piston, 1)),
+    red(stride(:rivet, 2)),
+  ])
+  expect positions(tab) == "Kettle is at 6. Piston is at 3. Cinder is at 5. Rivet is in the gate."
+  expect tab.texts(css(".kettle .effect > span"))
+    == List<Text>.filled(4, "may kick Cinder") + ["blows Cinder"]
+  expect tab.texts(css(".piston .effect > span")) == ["blows Cinder"]
+  tab.hover(pressure("kettle", 2))
+  expect tab.attribute(css(".mark.kick"), "cx") == tab.attribute(css(".number", text: "2"), "x")
+  tab.click(vent("kettle"))
+  wait(1s)
+  expect positions(tab).contains("Cinder is on the verge at 5.")
+  expect tab.texts(css(".horse-card .heat")) == ["Heat 0", "Heat 1"]
+}
+
+test "a reload in the middle of a spin keeps that spin, and the rival still answers" {
+  tab = open_tab("/")
+  tab.click(pressure("kettle", 4))
+  spun = saved_race(tab).turns
+  tab.reload()
+  wait(5s)
+  expect saved_race(tab).turns.size == 2 and saved_race(tab).turns[..1] == spun
+  expect tab.is_visible("Your turn")
+}
+
+test "a second tab has a race of its own" {
+  first = open_tab("/")
+  second = open_tab("/")
+  first.click(pressure("kettle", 1))
+  wait(5s)
+  expect saved_race(first).turns.size == 2
+  expect positions(second).starts_with("Kettle is in the gate.")
+}
+
+test "a damaged save starts a new race, and a full browser doesn't stop one" {
+  tab = open_blank_tab()
+  tab.store(:tab, "race", `{"turns":[{"slot":99}]}`)
+  tab.visit("/")
+  tab.set_storage_full(true)
+  tab.click(pressure("kettle", 1))
+  wait(5s)
+  expect positions(tab).starts_with("Kettle is at 3.") and tab.is_visible("Your turn")
+}
+
+test "a new race starts clean, even while a turn is playing or the rival is thinking" {
+  tab = open_tab("/")
+  tab.click(pressure("kettle", 1))
+  wait(each(300ms, 1s, 1800ms))
+  tab.click("New race")
+  expect tab.is_visible("This gives up the race that you’re in.")
+  tab.click("Race The Engine")
+  wait(5s)
+  expect saved_race(tab).turns.is_empty() and saved_race(tab).rival == :engine
+  expect tab.texts(css(".to-run")) == ["Left to run: you 40, The Engine 40"]
+  expect tab.is_visible("Your turn") and not tab.is_visible(role(:dialog))
+}
+
+test "the race goes on after a canceled dialog, or a look at the rules" {
+  tab = open_race([clean(stride(:kettle, 1)), clean(stride(:cinder, 4))])
+  tab.click("New race")
+  tab.click("Cancel")
+  tab.click("Rules")
+  expect tab.is_visible(role(:dialog, "How to race"))
+  tab.press("escape")
+  expect not tab.is_visible(role(:dialog)) and positions(tab).starts_with("Kettle is at 3.")
 }

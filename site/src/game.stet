@@ -1,16 +1,21 @@
 // The race that's being run, and whose turn it is.
+import storage
 import worker
 import ./rules/move { Move }
 import ./rules/race { Race }
 import ./rules/rival { Rival }
 import ./rules/turn { Decision }
 import ./rules/wheel
+import ./saved { SavedRace }
 import ./track/playback { Playback }
 
 const thinking_time = 450ms
 
-pub var race = Race()
-pub var rival = Rival.jack
+// Each tab keeps its own race, so that two tabs never spin for the same turn.
+live kept = storage.slot("race", SavedRace {}, area: :tab)
+
+pub var race = @kept.value.replay()
+pub var rival = @kept.value.rival
 
 // The latest turn, while the page is still showing it happen. It's already part of the race.
 pub var playback: Playback? = none
@@ -20,9 +25,32 @@ pub live field = @playback?.turn.decision.field else @race.field
 pub live turns_told = @race.turns.size - (if @playback?.is_spinning() else false { 1 } else { 0 })
 
 pub live winner = @field.winner()
+pub live is_under_way = @winner is none and not @race.turns.is_empty()
 live is_waiting = @winner is none and @playback is none
 pub live is_your_turn = @is_waiting and @field.to_move == :you
 live is_rivals_turn = @is_waiting and @field.to_move == :rival
+
+// The move whose button has the pointer or the focus.
+var eyed: Move? = none
+
+pub live preview: Move? = if @is_your_turn and @eyed is some(move) and @field.allows(move) {
+  move
+} else {
+  none
+}
+
+pub fn eye(move: Move) { @eyed = move }
+
+pub fn look_away(move: Move) {
+  if @eyed == some(move) { @eyed = none }
+}
+
+pub fn start(chosen: Rival) {
+  @rival = chosen
+  @race = Race()
+  @playback = none
+  @kept.set(SavedRace.of(@rival, @race))
+}
 
 pub fn choose(move: Move) {
   if @is_your_turn and Decision.of(@race.field, move) is some(decision) { take_turn(decision) }
@@ -31,6 +59,9 @@ pub fn choose(move: Move) {
 fn take_turn(decision: Decision) {
   turn = wheel.spin(decision)
   if not @race.add(turn) { return }
+
+  // The spin is saved before it's shown, so a reload can't take a hiccup back.
+  @kept.set(SavedRace.of(@rival, @race))
   if not Window.matches_media("(prefers-reduced-motion: reduce)") { @playback = Playback { turn } }
 }
 

@@ -4,19 +4,27 @@ import ../game
 import ../rules/move { Runner }
 import ../screen
 import ../track/dial { Dial }
+import ../track/plan { Plan }
 import ../track/track { Track }
 import ../words
 
 pub view RaceScreen() {
   <div class="stage">
-    <Track course={screen.course} field={game.field} playback={game.playback}><Wheel/></Track>
+    <Track course={screen.course} field={game.field} playback={game.playback}>
+      if game.preview is some(move) {
+        <Plan course={screen.course} field={game.field} move={move}/>
+        <Dial course={screen.course} risk={game.field.risk(move)} slot={none}/>
+      } else {
+        <LastSpin/>
+      }
+    </Track>
     <Commentary/>
     <RivalStable/>
   </div>
   <Stable/>
 }
 
-view Wheel() {
+view LastSpin() {
   live last_turn = game.race.turns.last()
   live risk = @last_turn?.decision.risk() else 0
 

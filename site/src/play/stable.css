@@ -12,7 +12,7 @@ header { display: flex; align-items: center; gap: 0.6rem; margin-bottom: 0.4rem 
 header svg { width: 42px; overflow: visible }
 h2 { margin: 0; font-size: 1.3rem }
 .place { margin-right: auto; color: var(--faint) }
-.resting { display: grid; place-items: center; min-height: 6.9rem; margin: 0; color: var(--faint); font-style: italic }
+.resting { display: grid; place-items: center; min-height: 7.6rem; margin: 0; color: var(--faint); font-style: italic }
 
 .heat { display: inline-flex; align-items: center; gap: 0.5em; white-space: nowrap; font-variant-numeric: tabular-nums }
 .marks { display: inline-flex; gap: 2px }
@@ -25,7 +25,7 @@ h2 { margin: 0; font-size: 1.3rem }
   justify-items: center;
   align-content: start;
   gap: 1px;
-  min-height: 6.9rem;
+  min-height: 7.6rem;
   padding: 0.4rem 0.3rem 0.25rem;
   border-radius: 9px;
   color: var(--ink);
@@ -42,7 +42,7 @@ h2 { margin: 0; font-size: 1.3rem }
 .order:not([aria-disabled=true]):hover { transform: translateY(-2px) }
 .order:not([aria-disabled=true]):active { transform: translateY(2px) }
 
-.kind { color: #5c4a2c; font-size: 0.78rem }
+.kind, .warming { color: #5c4a2c; font-size: 0.78rem }
 b { font: 700 1.7rem/1.1 var(--font-heading) }
 .odds { font-size: 0.84rem; font-weight: 600 }
 .risk { width: 84%; height: 5px; margin: 2px 0; border-radius: 3px; background: #0002; overflow: hidden }
@@ -60,8 +60,8 @@ b { font: 700 1.7rem/1.1 var(--font-heading) }
   header svg { width: 30px }
   h2 { font-size: 1.05rem }
   .orders { gap: 0.25rem }
-  .order, .resting { min-height: 6.1rem }
+  .order, .resting { min-height: 6.9rem }
   .order { padding: 0.3rem 1px 0.15rem }
   b { font-size: 1.3rem }
-  .kind, .odds, .effect { font-size: 0.68rem; line-height: 1.15 }
+  .kind, .odds, .warming, .effect { font-size: 0.68rem; line-height: 1.15 }
 }

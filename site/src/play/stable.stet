@@ -53,6 +53,10 @@ view OrderButton(field: Field, move: Move) {
     class="order plain"
     aria-disabled={not (game.is_your_turn and field.allows(move))}
     on.click={game.choose(move)}
+    on.pointerenter={game.eye(move)}
+    on.pointerleave={game.look_away(move)}
+    on.focus={game.eye(move)}
+    on.blur={game.look_away(move)}
   >
     <span class="sr-only">"{move.runner.label},"</span>
     match move.order {
@@ -72,6 +76,7 @@ view StrideFace(field: Field, move: Move, pressure: Pressure) {
   </b>
   <span class="odds">"{words.odds(field, move)} hiccup"</span>
   <span class="risk"><i style.width="{percent(field.risk(move))}%"></i></span>
+  <span class="warming">"heat to {@horse.heat_after(pressure)}"</span>
   <span class="effect">
     if field.risk(move) > 0 and setback(field, move, true) is some(kick) {
       <span class.own={kick.runner.side == :you}>"may kick {kick.runner.label}"</span>
@@ -85,10 +90,11 @@ view VentFace(field: Field, runner: Runner) {
 
   <span class="kind">"Stand and"</span>
   <b>"Vent"</b>
-  <span class="odds">
-    if @heat == 0 { "no heat" } else { "heat to 0" }
-  </span>
+  <span class="odds">"no risk"</span>
   <span class="risk"></span>
+  <span class="warming">
+    if @heat == 0 { "already cold" } else { "heat to 0" }
+  </span>
   <span class="effect">
     if @heat > 0 and not @blown.is_empty() {
       <span>

@@ -1,4 +1,5 @@
 // The horses, and what a player can ask of one.
+import json { Json }
 
 pub type Side = you | rival
 
@@ -22,5 +23,9 @@ pub const max_pressure = 4
 pub type Pressure = Int where 1 <= it <= max_pressure
 pub type Order = stride(Pressure) | vent
 pub data Move { runner: Runner, order: Order }
+
+pub Runner is Json
+pub Order is Json
+pub Move is Json
 
 pub const orders: List<Order> = [:stride(1), :stride(2), :stride(3), :stride(4), :vent]

@@ -1,4 +1,5 @@
 // The opponents. Each sees the field and nothing else.
+import json { Json }
 import ./field { Field }
 import ./horse { max_heat }
 import ./move { Move, max_pressure }
@@ -10,6 +11,8 @@ pub table Rival | label: Str   | manner: Str {
   pym           | "Miss Pym"   | "Minds her boilers, and thinks about your reply."
   engine        | "The Engine" | "Searches four turns ahead, just as the stewards do."
 }
+
+pub Rival is Json
 
 // Returns none once the race is over.
 pub fn Rival.decide(self, field: Field) -> Decision? {

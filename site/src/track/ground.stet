@@ -6,6 +6,7 @@ const half_width = 36.0
 
 pub view Ground(course: Course) {
   <Lap course={course} outward={half_width + 12.0} part="rim"/>
+  <Lap course={course} outward={half_width + 6.0} part="lamps"/>
   <Lap course={course} outward={half_width} part="dirt"/>
   <Lap course={course} outward={-half_width} part="verge"/>
   <Lap course={course} outward={-half_width - 42.0} part="infield"/>

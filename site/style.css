@@ -13,6 +13,8 @@
   --turf: #23473a;
   --panel: #1c2a26;
   --line: #3b4d46;
+  --judgment: #6fd3e0;
+  --luck: #ffb84d;
   --faint: #b4bfb2;
 }
 

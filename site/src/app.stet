@@ -1,6 +1,8 @@
 import icons { Icon }
 import ./dialogs { NewRaceDialog, RulesDialog }
 import ./play/race_screen { RaceScreen }
+import ./review/review_screen { ReviewScreen }
+import ./review/stewards
 
 type Popup = new_race | rules
 
@@ -17,7 +19,13 @@ view Page() {
         <Icon name={icons.flag}/><span class="wide-only">"New race"</span>
       </button>
     </header>
-    <main><RaceScreen/></main>
+    <main>
+      if stewards.is_open {
+        <ReviewScreen on.race_again={@popup = :new_race}/>
+      } else {
+        <RaceScreen on.race_again={@popup = :new_race}/>
+      }
+    </main>
     match @popup {
       some(:new_race) => <NewRaceDialog on.close={@popup = none}/>
       some(:rules) => <RulesDialog on.close={@popup = none}/>

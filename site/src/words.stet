@@ -3,6 +3,7 @@ import ./rules/effects { blown_aside, setback }
 import ./rules/field { Field }
 import ./rules/horse { Horse, gate, percent }
 import ./rules/move { Move, Pressure, Runner }
+import ./rules/rival { Rival }
 import ./rules/turn { Turn }
 
 pub fn whereabouts(horse: Horse) -> Text {
@@ -21,6 +22,15 @@ pub fn move_name(move: Move) -> Text {
 pub fn names(runners: [Runner]) -> Text { runners.map(runner => "{runner.label}").join(" and ") }
 
 pub fn odds(field: Field, move: Move) -> Text { "{percent(field.risk(move))}%" }
+
+pub fn result(field: Field, rival: Rival) -> Text {
+  margin = field.lead(:you).abs().with_noun("length", "lengths")
+  if field.lead(:you) > 0 {
+    "You beat {rival.label} by {margin}."
+  } else {
+    "{rival.label} beat you by {margin}."
+  }
+}
 
 pub fn commentary(turn: Turn) -> Text {
   (field, move) = (turn.decision.field, turn.decision.move)

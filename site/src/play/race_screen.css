@@ -27,3 +27,16 @@ p { margin: 0 0 0.2em; line-height: 1.3 }
   .rival-horse { gap: 0.6em }
   .to-run { font-size: 0.9em }
 }
+
+.finish {
+  display: grid;
+  justify-items: center;
+  gap: 0.5rem;
+  padding: 1.2rem;
+  border: 1px solid var(--brass);
+  border-radius: 12px;
+  background: var(--panel);
+  text-align: center;
+}
+.finish h2 { margin: 0; font-size: 1.9rem }
+.finish .row { justify-content: center }

@@ -1,6 +1,7 @@
 // The screen on which a race is run.
 import ./stable { HeatGauge, Stable }
 import ../game
+import ../review/stewards
 import ../rules/move { Runner }
 import ../screen
 import ../track/dial { Dial }
@@ -8,7 +9,7 @@ import ../track/plan { Plan }
 import ../track/track { Track }
 import ../words
 
-pub view RaceScreen() {
+pub view RaceScreen(on.race_again) {
   <div class="stage">
     <Track course={screen.course} field={game.field} playback={game.playback}>
       if game.preview is some(move) {
@@ -21,7 +22,18 @@ pub view RaceScreen() {
     <Commentary/>
     <RivalStable/>
   </div>
-  <Stable/>
+  if game.winner is none { <Stable/> } else { <Finish on.race_again={on.race_again()}/> }
+}
+
+view Finish(on.race_again) {
+  <section class="finish">
+    <h2>{words.result(game.field, game.rival)}</h2>
+    <p>"But was it judgment, or was it luck?"</p>
+    <div class="row">
+      <button class="primary" autofocus on.click={stewards.open()}>"Ask the stewards"</button>
+      <button on.click={on.race_again()}>"Race again"</button>
+    </div>
+  </section>
 }
 
 view LastSpin() {

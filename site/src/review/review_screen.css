@@ -1,0 +1,14 @@
+.conferring { display: grid; justify-items: center; gap: 1rem; padding: 25vh 0 }
+.conferring progress { width: min(20rem, 80%) }
+
+.review { display: grid; grid-template-columns: minmax(0, 1fr) 23rem; gap: 0.75rem; margin-top: 0.5rem }
+.review > header, .whole { grid-column: 1 / -1 }
+header { display: flex; flex-wrap: wrap; align-items: center; justify-content: space-between; gap: 0.5rem 1rem }
+h2 { margin: 0; color: var(--brass); font-size: clamp(1.6rem, 4vw, 2.3rem); line-height: 1.15; outline: none }
+.summary { margin: 0; font-size: 1.1rem }
+.panel { min-width: 0; padding: 0.75rem 1rem; border: 1px solid var(--line); border-radius: 12px; background: var(--panel) }
+
+@media (max-width: 1000px) {
+  .review { grid-template-columns: minmax(0, 1fr) }
+  .panel { padding: 0.6rem }
+}

@@ -1,0 +1,64 @@
+// The stewards' review of a finished race.
+import ./account { Account }
+import ./figures { plain }
+import ./stewards
+import ../game
+import ../rules/move { Side }
+import ../rules/review { Ledger, Note }
+import ../rules/search { Tenths }
+import ../rules/verdict { Cause, verdict }
+import ../words
+
+pub view ReviewScreen(on.race_again) {
+  if stewards.is_ready {
+    <Review notes={stewards.notes} on.race_again={on.race_again()}/>
+  } else {
+    <div class="conferring" role="status">
+      <h2>"The stewards are conferring…"</h2>
+      <progress
+        aria-label="Turns reviewed"
+        max={game.race.turns.size}
+        value={stewards.notes.size}
+      ></progress>
+    </div>
+  }
+}
+
+view Review(notes: List<Note>, on.race_again) {
+  live ledger = review.ledger(notes)
+  live found = verdict(@ledger)
+
+  <div class="review">
+    <header>
+      <div>
+        <h2 tabindex="-1" autofocus>{headline(@found.winner, @found.cause, @found.was_opposed)}</h2>
+        <p class="summary">"{words.result(game.field, game.rival)} {summary(@ledger)}"</p>
+      </div>
+      <button class="primary" on.click={on.race_again()}>"Race again"</button>
+    </header>
+    <section class="panel" aria-label="The account">
+      <Account notes={notes} ledger={@ledger} rival={game.rival.label}/>
+    </section>
+  </div>
+}
+
+table headline(winner: Side, cause: Cause, was_opposed: Bool) -> Str {
+  :you   | :judgment | true  => "Won in spite of the wheel"
+  :you   | :judgment | false => "Won on merit"
+  :you   | :luck     | true  => "The wheel won it for you"
+  :you   | :luck     | false => "More lucky than clever"
+  :rival | :judgment | true  => "Lucky, but outridden"
+  :rival | :judgment | false => "Outridden"
+  :rival | :luck     | true  => "Robbed by the wheel"
+  :rival | :luck     | false => "Mostly bad luck"
+  _      | :neither  | _     => "Too close to explain"
+}
+
+fn summary(ledger: Ledger) -> Text {
+  "You {change(ledger.judgment())} through judgment, and {change(ledger.luck())} through luck."
+}
+
+fn change(tenths: Tenths) -> Text {
+  if tenths == 0 { return "broke even" }
+  "{if tenths > 0 { "gained" } else { "lost" }} {plain(tenths)} lengths"
+}

@@ -1,0 +1,23 @@
+// The review's state. The stewards set to work as soon as a race is over.
+import worker
+import ../game
+import ../rules/review { Note }
+
+pub var notes: List<Note> = []
+var is_asked_for = false
+
+pub live is_ready = game.winner is not none and @notes.size == game.race.turns.size
+pub live is_open = @is_asked_for and game.winner is not none
+
+task confer {
+  run while game.winner is not none
+
+  @notes = []
+  @is_asked_for = false
+  for turn in copy game.race.turns {
+    note = await worker.run(() => Note(turn)) else Note(turn)
+    @notes.push(note)
+  }
+}
+
+pub fn open() { @is_asked_for = true }

@@ -1,0 +1,39 @@
+// What the stewards make of a race as a whole.
+import ./horse { slot_count }
+import ./move { Side }
+import ./review { Ledger, Note }
+import ./rounding { divide_rounded }
+
+// Whichever did more for the winner. It's neither if both favored the loser.
+pub type Cause = judgment | luck | neither
+
+pub data Verdict { winner: Side, cause: Cause, was_opposed: Bool }
+
+pub fn verdict(ledger: Ledger) -> Verdict {
+  (winner, sign) = if ledger.margin > 0 { (Side.you, 1) } else { (Side.rival, -1) }
+  (judgment, luck) = (sign * ledger.judgment(), sign * ledger.luck())
+  cause: Cause = if max(judgment, luck) <= 0 {
+    :neither
+  } else if judgment >= luck {
+    :judgment
+  } else {
+    :luck
+  }
+
+  Verdict { winner, cause, was_opposed: min(judgment, luck) < 0 }
+}
+
+pub data Form { turns: Int, best_moves: Int, hiccups: Int, tenths_of_hiccups_due: Int }
+
+pub fn form(notes: [Note], side: Side) -> Form {
+  own = notes.filter(note => note.side() == side)
+  Form {
+    turns: own.size,
+    best_moves: own.count(note => note.grade() == :best),
+    hiccups: own.count(note => note.turn.hiccuped()),
+    tenths_of_hiccups_due: divide_rounded(
+      10 * own.sum(note => note.turn.decision.risk()),
+      slot_count,
+    ),
+  }
+}

@@ -1,6 +1,8 @@
 // The stewards' review of a finished race.
 import ./account { Account }
+import ./chart { Chart }
 import ./figures { plain }
+import ./inspector { Inspector }
 import ./stewards
 import ../game
 import ../rules/move { Side }
@@ -25,6 +27,7 @@ pub view ReviewScreen(on.race_again) {
 }
 
 view Review(notes: List<Note>, on.race_again) {
+  var selected = 0
   live ledger = review.ledger(notes)
   live found = verdict(@ledger)
 
@@ -36,8 +39,14 @@ view Review(notes: List<Note>, on.race_again) {
       </div>
       <button class="primary" on.click={on.race_again()}>"Race again"</button>
     </header>
+    <section class="panel" aria-label="The chart">
+      <Chart notes={notes} selected={edit @selected}/>
+    </section>
     <section class="panel" aria-label="The account">
       <Account notes={notes} ledger={@ledger} rival={game.rival.label}/>
+    </section>
+    <section class="panel whole" id="inspector" aria-label="One turn">
+      <Inspector notes={notes} rival={game.rival.label} selected={edit @selected}/>
     </section>
   </div>
 }

@@ -1,0 +1,20 @@
+.judgment { --series: var(--judgment) }
+.luck { --series: var(--luck) }
+
+.legend { display: flex; flex-wrap: wrap; align-items: baseline; gap: 0.1rem 1rem }
+h3 { margin: 0 auto 0 0; font-size: 1.15rem }
+.legend i { display: inline-block; width: 1.1rem; height: 4px; margin: 0 0.35rem 0.2em 0; border-radius: 2px; background: var(--series) }
+.dots { color: var(--faint); font-size: 0.85rem; white-space: pre }
+
+.chart { display: block; width: 100% }
+.rule { stroke: #ffffff14 }
+.rule.zero { stroke: #fff7 }
+text { fill: var(--faint); font-size: 12px; text-anchor: middle }
+.amount { text-anchor: end }
+.line { fill: none; stroke: var(--series); stroke-width: 2.5; stroke-linejoin: round }
+.area { fill: var(--series); opacity: 0.12 }
+.hiccup { fill: var(--panel); stroke: var(--series); stroke-width: 2; pointer-events: none }
+.mistake { fill: var(--series); pointer-events: none }
+.turn { fill: transparent; cursor: pointer }
+.turn:hover { fill: #ffffff12 }
+.turn.selected { fill: #ffffff22 }

@@ -1,0 +1,45 @@
+import test_tabs { css }
+import ./review_screen { open_review, short_race, tenths }
+import ../helpers { clean, red }
+import ../rules/field { stride }
+
+with test_tabs
+
+test "a turn is chosen by the chart, the slider or the arrows, which stop at the ends" {
+  tab = open_review(short_race())
+  tab.click(css(".chart .turn:nth-of-type(7)"))
+  expect tab.texts(css("#inspector h3")) == ["Turn 7: You chose Kettle, pressure 4"]
+  expect tab.name_of(css(".inspector > svg"))
+    == "Kettle is at 18. Piston is in the gate. Cinder is at 9. Rivet is in the gate."
+  expect tab.count(css(".slot.red")) == 15 and tab.count(css(".slot.red.landed")) == 1
+  tab.click("Next turn")
+  expect tab.texts(css("#inspector h3")) == ["Turn 8: Mad Jack chose Cinder, pressure 1"]
+  tab.type("Turn", "16")
+  expect tab.is_disabled("Next turn") and tab.is_enabled("Previous turn")
+  tab.type("Turn", "0")
+  expect tab.is_disabled("Previous turn")
+}
+
+test "the choices are listed best first, and the cost is the gap to the one chosen" {
+  tab = open_review(short_race())
+  tab.type("Turn", "6")
+  margins = tab.texts(css(".options b")).map(text => tenths(text))
+  expect margins.size == 9 and margins == margins.sorted().reversed()
+  expect tab.texts(css(".options .chosen > span")).join(" ").trim() == "Kettle, pressure 4 75%"
+  cost = margins[0] - tenths(tab.texts(css(".options .chosen b"))[0])
+  best = tab.texts(css(".options .name"))[0]
+  expect tab.texts(css(".choice")) == ["Mistake {best} was worth {plain(cost)} lengths more."]
+}
+
+test "the same choice gets the same grade and the same figures, whether or not it hiccups" {
+  // In the second race, Kettle's last gamble comes off, and the rest of the race is different.
+  var luckier = short_race()
+  luckier[6] = clean(stride(:kettle, 4))
+  luckier.remove_range(8, 10)
+  expect short_race()[6] == red(stride(:kettle, 4))
+  (unlucky, lucky) = (open_review(short_race()), open_review(luckier))
+  unlucky.type("Turn", "6")
+  lucky.type("Turn", "6")
+  expect unlucky.texts(css(".choice, .options li")) == lucky.texts(css(".choice, .options li"))
+  expect unlucky.has_text(css(".spin"), "That was −") and lucky.has_text(css(".spin"), "That was +")
+}

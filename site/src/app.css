@@ -1,4 +1,16 @@
-.page { background: none; color: inherit; max-width: 1240px; margin: 0 auto; padding: 0.75rem 1.25rem 2rem }
+.page {
+  /* Stet's own parts take their colors from these. */
+  --background: var(--panel);
+  --secondary: #2c3d37;
+  --muted: #2c3d37;
+  --border: var(--line);
+
+  max-width: 1240px;
+  margin: 0 auto;
+  padding: 0.75rem 1.25rem 1rem;
+  color: inherit;
+  background: none;
+}
 header { display: flex; align-items: center; gap: 0.5rem }
 h1 { margin: 0 auto 0 0; font-size: clamp(1.05rem, 3vw, 1.9rem); line-height: 1.1 }
 h1 em { display: inline-block; color: var(--brass); transform: translateY(-0.1em) rotate(-3deg) }

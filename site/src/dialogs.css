@@ -1,4 +1,4 @@
-h2 { margin: 0; color: var(--brass); font-size: 1.6rem; outline: none }
+h2 { margin: 0 0 0.6rem; color: var(--brass); font-size: 1.6rem; outline: none }
 footer { display: flex; justify-content: end }
 
 .rivals { display: grid; gap: 0.5rem }
@@ -19,5 +19,5 @@ footer { display: flex; justify-content: end }
 
 .rules { width: min(44rem, 94vw); max-width: none }
 dl { display: grid; grid-template-columns: auto 1fr; gap: 0.55rem 1rem }
-dt { color: var(--brass); font-weight: 700 }
+dt { color: var(--brass); font: inherit; font-weight: 700 }
 dd { margin: 0 }

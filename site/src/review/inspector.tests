@@ -5,6 +5,8 @@ import ../rules/field { stride }
 
 with test_tabs
 
+fn slider() -> Text { css("input[type=range]") }
+
 test "a turn is chosen by the chart, the slider or the arrows, which stop at the ends" {
   tab = open_review(short_race())
   tab.click(css(".chart .turn:nth-of-type(7)"))
@@ -14,15 +16,15 @@ test "a turn is chosen by the chart, the slider or the arrows, which stop at the
   expect tab.count(css(".slot.red")) == 15 and tab.count(css(".slot.red.landed")) == 1
   tab.click("Next turn")
   expect tab.texts(css("#inspector h3")) == ["Turn 8: Mad Jack chose Cinder, pressure 1"]
-  tab.type("Turn", "16")
+  tab.type(slider(), "16")
   expect tab.is_disabled("Next turn") and tab.is_enabled("Previous turn")
-  tab.type("Turn", "0")
+  tab.type(slider(), "0")
   expect tab.is_disabled("Previous turn")
 }
 
 test "the choices are listed best first, and the cost is the gap to the one chosen" {
   tab = open_review(short_race())
-  tab.type("Turn", "6")
+  tab.type(slider(), "6")
   margins = tab.texts(css(".options b")).map(text => tenths(text))
   expect margins.size == 9 and margins == margins.sorted().reversed()
   expect tab.texts(css(".options .chosen > span")).join(" ").trim() == "Kettle, pressure 4 75%"
@@ -38,8 +40,8 @@ test "the same choice gets the same grade and the same figures, whether or not i
   luckier.remove_range(8, 10)
   expect short_race()[6] == red(stride(:kettle, 4))
   (unlucky, lucky) = (open_review(short_race()), open_review(luckier))
-  unlucky.type("Turn", "6")
-  lucky.type("Turn", "6")
+  unlucky.type(slider(), "6")
+  lucky.type(slider(), "6")
   expect unlucky.texts(css(".choice, .options li")) == lucky.texts(css(".choice, .options li"))
   expect unlucky.has_text(css(".spin"), "That was −") and lucky.has_text(css(".spin"), "That was +")
 }

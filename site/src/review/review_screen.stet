@@ -2,9 +2,12 @@
 import ./account { Account }
 import ./chart { Chart }
 import ./figures { plain }
+import ./highlights { Highlights }
 import ./inspector { Inspector }
 import ./stewards
+import ./turn_table { TurnTable }
 import ../game
+import ../rules/highlight { Highlight }
 import ../rules/move { Side }
 import ../rules/review { Ledger, Note }
 import ../rules/search { Tenths }
@@ -27,7 +30,7 @@ pub view ReviewScreen(on.race_again) {
 }
 
 view Review(notes: List<Note>, on.race_again) {
-  var selected = 0
+  var selected = Highlight.costliest.find(notes) else 0
   live ledger = review.ledger(notes)
   live found = verdict(@ledger)
 
@@ -46,8 +49,23 @@ view Review(notes: List<Note>, on.race_again) {
       <Account notes={notes} ledger={@ledger} rival={game.rival.label}/>
     </section>
     <section class="panel whole" id="inspector" aria-label="One turn">
+      <Highlights notes={notes} selected={edit @selected}/>
       <Inspector notes={notes} rival={game.rival.label} selected={edit @selected}/>
     </section>
+    <section class="panel whole" aria-label="Every turn">
+      <h3>"Every turn, and what you gained by it"</h3>
+      <TurnTable
+        notes={notes}
+        rival={game.rival.label}
+        on.pick={
+          @selected = value
+          Window.scroll_into_view("inspector")
+        }
+      />
+    </section>
+    <p class="method whole">
+      "The stewards search four turns ahead, and weigh every spin at its odds. A choice costs whatever it falls short of the best one by, and is graded before the wheel is looked at. Luck is the gap between what the odds promised and what the wheel gave. What lay beyond the search is unforeseen."
+    </p>
   </div>
 }
 

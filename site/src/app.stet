@@ -1,17 +1,37 @@
 import icons { Icon }
+import widgets/shortcuts
 import ./dialogs { NewRaceDialog, RulesDialog }
+import ./game
+import ./keys
 import ./play/race_screen { RaceScreen }
 import ./review/review_screen { ReviewScreen }
 import ./review/stewards
+import ./sounds
 
 type Popup = new_race | rules
 
 var popup: Popup? = none
 
 view Page() {
-  <div class="page dark">
+  var listener = shortcuts.Listener()
+
+  // A key that's held down would otherwise give the same order on every turn.
+  fn hear(key: KeyEvent) {
+    if @popup is not none or key.repeat { return }
+    if @listener.press(key, keys.commands) is some(move) { game.choose(move) }
+  }
+
+  <div class="page dark" on.keydown={hear(event)}>
     <header>
       <h1>"The " <em>"Hiccuping"</em> " Horse Race"</h1>
+      <button
+        class="ghost icon"
+        aria-label="Sound"
+        aria-pressed={sounds.is_on}
+        on.click={sounds.toggle()}
+      >
+        <Icon name={if sounds.is_on { icons.volume_2 } else { icons.volume_x }}/>
+      </button>
       <button class="ghost" aria-label="Rules" on.click={@popup = :rules}>
         <Icon name={icons.book_open}/><span class="wide-only">"Rules"</span>
       </button>

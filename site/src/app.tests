@@ -134,3 +134,31 @@ test "the race goes on after a canceled dialog, or a look at the rules" {
   tab.press("escape")
   expect not tab.is_visible(role(:dialog)) and positions(tab).starts_with("Kettle is at 3.")
 }
+
+test "the keys give orders, but not out of turn or under a dialog" {
+  tab = open_tab("/")
+  expect tab.texts(css(".order kbd")).join("") == "12345QWERT"
+  tab.click("Rules")
+  tab.press("1")
+  tab.press("escape")
+  tab.press("5")
+  tab.press("e")
+  tab.press("2")
+  expect saved_race(tab).turns.map(turn => turn.move) == [stride(:piston, 3)]
+}
+
+test "the page remembers that the sound is off" {
+  tab = open_tab("/")
+  expect tab.attribute("Sound", "aria-pressed") == some("true")
+  tab.click("Sound")
+  tab.reload()
+  expect tab.attribute("Sound", "aria-pressed") == some("false")
+}
+
+test "a key that's held down gives one order" {
+  tab = open_tab("/")
+  tab.key_down("1")
+  wait(5s)
+  tab.key_repeat("1")
+  expect tab.is_visible("Your turn") and saved_race(tab).turns.size == 2
+}

@@ -4,9 +4,10 @@ import worker
 import ./rules/move { Move }
 import ./rules/race { Race }
 import ./rules/rival { Rival }
-import ./rules/turn { Decision }
+import ./rules/turn { Decision, Turn }
 import ./rules/wheel
 import ./saved { SavedRace }
+import ./sounds
 import ./track/playback { Playback }
 
 const thinking_time = 450ms
@@ -53,6 +54,7 @@ pub fn start(chosen: Rival) {
 }
 
 pub fn choose(move: Move) {
+  sounds.wake()
   if @is_your_turn and Decision.of(@race.field, move) is some(decision) { take_turn(decision) }
 }
 
@@ -62,7 +64,14 @@ fn take_turn(decision: Decision) {
 
   // The spin is saved before it's shown, so a reload can't take a hiccup back.
   @kept.set(SavedRace.of(@rival, @race))
-  if not Window.matches_media("(prefers-reduced-motion: reduce)") { @playback = Playback { turn } }
+  show(turn)
+}
+
+fn show(turn: Turn) {
+  if Window.matches_media("(prefers-reduced-motion: reduce)") { return sounds.outcome(turn) }
+  playing = Playback { turn }
+  if playing.is_spinning() { sounds.spin() } else { sounds.outcome(turn) }
+  @playback = playing
 }
 
 task play_back {
@@ -75,6 +84,7 @@ task play_back {
 
     // A hidden tab gets no frames, so a long gap counts as a short one.
     next = Playback { ..playing, elapsed_ms: playing.elapsed_ms + min(now - last_frame, 250.0) }
+    if playing.is_spinning() and not next.is_spinning() { sounds.outcome(next.turn) }
     @playback = if next.is_over() { none } else { next }
     last_frame = now
   }

@@ -21,6 +21,7 @@ h2 { margin: 0; font-size: 1.3rem }
 
 .orders { display: grid; grid-template-columns: repeat(5, minmax(0, 1fr)); gap: 0.4rem }
 .order {
+  position: relative;
   display: grid;
   justify-items: center;
   align-content: start;
@@ -42,6 +43,7 @@ h2 { margin: 0; font-size: 1.3rem }
 .order:not([aria-disabled=true]):hover { transform: translateY(-2px) }
 .order:not([aria-disabled=true]):active { transform: translateY(2px) }
 
+kbd { position: absolute; top: 1.85rem; left: 0.4rem; padding: 0 0.3em; min-width: 1.4em; border: 1px solid #0003; color: #5c4a2c; background: none; box-shadow: none; font-size: 0.68rem }
 .kind, .warming { color: #5c4a2c; font-size: 0.78rem }
 b { font: 700 1.7rem/1.1 var(--font-heading) }
 .odds { font-size: 0.84rem; font-weight: 600 }
@@ -59,6 +61,7 @@ b { font: 700 1.7rem/1.1 var(--font-heading) }
   header { margin-bottom: 0.2rem; font-size: 0.85rem }
   header svg { width: 30px }
   h2 { font-size: 1.05rem }
+  kbd { display: none }
   .orders { gap: 0.25rem }
   .order, .resting { min-height: 6.9rem }
   .order { padding: 0.3rem 1px 0.15rem }

@@ -1,5 +1,6 @@
 // The controls: a card for each of your horses, with a button for each order.
 import ../game
+import ../keys
 import ../rules/effects { blown_aside, setback }
 import ../rules/field { Field }
 import ../rules/horse { Heat, max_heat, percent }
@@ -51,6 +52,7 @@ pub view HeatGauge(heat: Heat) {
 view OrderButton(field: Field, move: Move) {
   <button
     class="order plain"
+    aria-keyshortcuts={keys.key_for(move)}
     aria-disabled={not (game.is_your_turn and field.allows(move))}
     on.click={game.choose(move)}
     on.pointerenter={game.eye(move)}
@@ -59,6 +61,7 @@ view OrderButton(field: Field, move: Move) {
     on.blur={game.look_away(move)}
   >
     <span class="sr-only">"{move.runner.label},"</span>
+    <kbd aria-hidden="true">{keys.key_for(move)}</kbd>
     match move.order {
       :stride(pressure) => <StrideFace field={field} move={move} pressure={pressure}/>
       :vent => <VentFace field={field} runner={move.runner}/>

@@ -1,0 +1,64 @@
+// The race's noises, which are all made from a few oscillators.
+import browser
+import storage
+import ./rules/turn { Turn }
+
+live setting = storage.slot("sound", true)
+pub live is_on = @setting.value
+
+var audio: AudioContext? = none
+
+pub fn toggle() { @setting.set(not @is_on) }
+
+// A browser only allows sound after a click or a key press, so this is called for each of yours.
+pub fn wake() {
+  if @is_on and @audio is none and window.supports("AudioContext") { @audio = AudioContext() }
+}
+
+// The wheel's ticks get further apart as it slows.
+pub fn spin() {
+  for tick in 0..10 {
+    note(:square, 1400.0, 900.0, F64(tick * tick) * 0.009, 0.02, 0.025)
+  }
+}
+
+pub fn outcome(turn: Turn) {
+  match turn.decision.move.order {
+    :vent => whistle()
+    :stride(_) if turn.hiccuped() => hiccup()
+    :stride(pressure) => hoofbeats(pressure + 2)
+  }
+}
+
+fn hoofbeats(count: Int) {
+  for beat in 0..count {
+    pitch = if beat % 2 == 0 { 520.0 } else { 380.0 }
+    note(:triangle, pitch, pitch / 3.0, 0.7 * F64(beat) / F64(count), 0.07, 0.2)
+  }
+}
+
+fn hiccup() {
+  note(:sawtooth, 220.0, 1100.0, 0.0, 0.14, 0.14)
+  note(:triangle, 140.0, 45.0, 0.16, 0.25, 0.3)
+}
+
+fn whistle() {
+  for pitch in [587.0, 698.0, 880.0] { note(:sine, pitch * 0.94, pitch, 0.0, 0.9, 0.07) }
+}
+
+// A note that slides from one pitch to another as it fades. Times are in seconds.
+fn note(wave: OscillatorType, from: F64, to: F64, delay: F64, length: F64, loudness: F64) {
+  if not @is_on { return }
+  context = @audio else return
+  start = context.current_time + delay
+  tone = OscillatorNode(context, type: wave)
+  tone.frequency.set_value_at_time(from, start)
+  tone.frequency.exponential_ramp_to_value_at_time(to, start + length)
+  volume = GainNode(context)
+  volume.gain.set_value_at_time(loudness, start)
+  volume.gain.exponential_ramp_to_value_at_time(0.001, start + length)
+  tone.connect(volume)
+  volume.connect(context.destination)
+  tone.start(start)
+  tone.stop(start + length)
+}

@@ -53,7 +53,7 @@ pub view RulesDialog(on.close) {
       </dd>
       <dt>"Jostling"</dt>
       <dd>
-        "The track is one horse wide. Any horse that you land on, or that’s kicked onto another, drops back to the next free place."
+        "The track is one horse wide. Any horse that you land on, or that’s kicked onto another, drops back to the next free place. Horses in the gate or at home are safe from everything."
       </dd>
       <dt>"Fair play"</dt>
       <dd>

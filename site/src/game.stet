@@ -50,6 +50,7 @@ pub fn start(chosen: Rival) {
   @rival = chosen
   @race = Race()
   @playback = none
+  @eyed = none
   @kept.set(SavedRace.of(@rival, @race))
 }
 

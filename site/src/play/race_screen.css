@@ -14,13 +14,13 @@ p { margin: 0 0 0.2em; line-height: 1.3 }
 
 /* On a wide screen the words sit in the infield, on either side of the wheel. */
 @media (min-width: 761px) {
-  .commentary, .rival-stable { position: absolute; top: 41%; font-size: 1.27cqw; pointer-events: none }
+  .commentary, .rival-stable { position: absolute; top: 41%; font-size: max(1.27cqw, 11.5px); pointer-events: none }
   .commentary { left: 17.5%; width: 24.5% }
   .rival-stable { left: 60.5%; width: 23% }
 }
 
 @media (max-width: 760px) {
-  .stage { display: grid; grid-template-columns: 1fr auto; column-gap: 0.75rem; max-width: 520px; font-size: 0.8rem }
+  .stage { display: grid; grid-template-columns: 1fr auto; gap: 0.4rem 0.75rem; max-width: 520px; font-size: 0.8rem }
   .stage > :global(svg) { grid-column: 1 / -1 }
   .commentary { min-height: 6.2em }
   h2 { font-size: 1.25em }

@@ -61,10 +61,10 @@ b { font: 700 1.7rem/1.1 var(--font-heading) }
   header { margin-bottom: 0.2rem; font-size: 0.85rem }
   header svg { width: 30px }
   h2 { font-size: 1.05rem }
-  kbd { display: none }
+  kbd, .warming { display: none }
   .orders { gap: 0.25rem }
-  .order, .resting { min-height: 6.9rem }
+  .order, .resting { min-height: 6.2rem }
   .order { padding: 0.3rem 1px 0.15rem }
   b { font-size: 1.3rem }
-  .kind, .odds, .warming, .effect { font-size: 0.68rem; line-height: 1.15 }
+  .kind, .odds, .effect { font-size: 0.68rem; font-weight: 400; line-height: 1.15 }
 }

@@ -1,4 +1,4 @@
-.account { display: grid; gap: 0.15rem; margin: 0; font-variant-numeric: tabular-nums }
+.account { display: grid; align-content: space-between; height: 100%; gap: 0.15rem; margin: 0; font-variant-numeric: tabular-nums }
 .account > div { display: flex; justify-content: space-between; align-items: baseline; gap: 0.75rem }
 dt { color: inherit; font: inherit }
 dd { margin: 0 }

@@ -64,6 +64,7 @@ pub view Chart(notes: List<Note>, edit selected: Int) {
       }
       <rect
         class="turn"
+        role="presentation"
         class.selected={i == @selected}
         x={@plot.x(i)}
         y={margin_top}

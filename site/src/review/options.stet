@@ -12,7 +12,7 @@ pub view Options(assessment: Assessment) {
   live high = @ends.max() else 0
 
   <p class="key">
-    <span>"Each choice’s expected margin, and odds of a hiccup"</span>
+    <span>"Odds of a hiccup, and the margin that the rider could expect"</span>
     <span>
       <i class="hiccup"></i>
       "hiccup "

@@ -9,7 +9,7 @@ h3 { margin: 0 0 0.5rem; font-size: 1.15rem }
 .method { max-width: 46rem; margin: 0 auto; color: var(--faint); text-align: center }
 section :global(td:last-child), section :global(th:last-child) { padding-right: 1rem }
 .summary { margin: 0; font-size: 1.1rem }
-.panel { min-width: 0; padding: 0.75rem 1rem; border: 1px solid var(--line); border-radius: 12px; background: var(--panel) }
+.panel { --row-background: var(--panel); min-width: 0; padding: 0.75rem 1rem; border: 1px solid var(--line); border-radius: 12px; background: var(--panel) }
 
 @media (max-width: 1000px) {
   .review { grid-template-columns: minmax(0, 1fr) }

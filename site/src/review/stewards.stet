@@ -9,11 +9,16 @@ var is_asked_for = false
 pub live is_ready = game.winner is not none and @notes.size == game.race.turns.size
 pub live is_open = @is_asked_for and game.winner is not none
 
-task confer {
-  run while game.winner is not none
+task forget_last_race {
+  run while game.winner is none
 
   @notes = []
   @is_asked_for = false
+}
+
+task confer {
+  run while game.winner is not none
+
   for turn in copy game.race.turns {
     note = await worker.run(() => Note(turn)) else Note(turn)
     @notes.push(note)

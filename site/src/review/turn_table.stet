@@ -23,14 +23,14 @@ data Row {
 Row is fields.Fields
 
 const columns: List<data_table.Column> = [
-  data_table.column("turn", "Turn", width: 90),
-  data_table.column("rider", "Rider", width: 120),
-  data_table.column("choice", "Choice", width: 170),
-  data_table.column("grade", "Grade", width: 110),
-  data_table.column("odds", "Odds", width: 90, numeric: true),
-  data_table.column("spin", "Spin", width: 100),
-  data_table.column("judgment", "Judgment", width: 120, numeric: true),
-  data_table.column("luck", "Luck", width: 90, numeric: true),
+  data_table.column("turn", "Turn", width: 100),
+  data_table.column("rider", "Rider", width: 160),
+  data_table.column("choice", "Choice", width: 190),
+  data_table.column("grade", "Grade", width: 130),
+  data_table.column("odds", "Odds", width: 110, numeric: true),
+  data_table.column("spin", "Spin", width: 150),
+  data_table.column("judgment", "Judgment", width: 150, numeric: true),
+  data_table.column("luck", "Luck", width: 130, numeric: true),
 ]
 
 fn row_for(index: Int, note: Note, rival: Str) -> Row {

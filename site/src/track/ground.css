@@ -1,5 +1,5 @@
 .rim { fill: #4a2a1a; stroke: var(--brass); stroke-width: 2 }
-.lamps { fill: none; stroke: #ffe9a8; stroke-width: 5; stroke-linecap: round; stroke-dasharray: 0 26 }
+.lamps { fill: none; stroke: #ffe9a8; stroke-width: 5; stroke-linecap: round; stroke-dasharray: 0 1 }
 .dirt { fill: #e6cd9b; stroke: var(--ink); stroke-width: 2 }
 .verge { fill: #4c7a4a; stroke: var(--cream); stroke-width: 3 }
 .infield { fill: var(--turf) }

@@ -28,6 +28,7 @@ pub view Ground(course: Course) {
 view Lap(course: Course, outward: F64, part: Literal) {
   <rect
     class={part}
+    pathLength="110"
     x={course.left - outward}
     y={course.top - outward}
     width={course.across + 2.0 * outward}

@@ -15,7 +15,7 @@ const verge = 64.0
 // Horses that can share a place stand a little apart.
 pub fn standing(runner: Runner, horse: Horse) -> Pose {
   row = F64(Int(runner) % 2)
-  lane = if runner.side == :you { -22.0 } else { 34.0 }
+  lane = if runner.side == :you { -22.0 } else { 26.0 }
   if horse.at == gate {
     return Pose { lengths: -row * 0.95 - lane / 200.0, inward: lane }
   }

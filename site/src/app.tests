@@ -1,6 +1,7 @@
 import test_tabs { css, open_blank_tab, open_tab, role, wait }
 import ./helpers { clean, open_race, positions, pressure, red, saved_race, vent }
 import ./rules/field { stride }
+import ./saved { SavedTurn }
 
 with test_tabs
 
@@ -161,4 +162,22 @@ test "a key that's held down gives one order" {
   wait(5s)
   tab.key_repeat("1")
   expect tab.is_visible("Your turn") and saved_race(tab).turns.size == 2
+}
+
+test "each horse stands on its number, with its heat on its gauges" {
+  tab = open_race([clean(stride(:kettle, 3)), clean(stride(:rivet, 4))])
+  for (horse, place, heat) in [("kettle", "5", 3), ("rivet", "6", 4)] {
+    x = (tab.attribute(css(".number", text: place), "x") else "").to_float() else panic("no x")
+    drawn = tab.attribute(css("[data-horse={horse}]"), "transform") else ""
+    expect drawn.starts_with("translate({x.to_fixed(1)} ")
+    expect tab.attribute(css(".name-tag.{horse} .heat"), "width") == some("{5 * heat}")
+    expect tab.count(css(".{horse} .marks .lit")) == heat
+  }
+}
+
+test "the needle rests in the middle of the slot that was drawn" {
+  tab = open_race([clean(stride(:kettle, 1)), SavedTurn { move: stride(:rivet, 4), slot: 4 }])
+  expect tab.attribute(css(".needle"), "transform") == some("rotate({720 + 4 * 18 + 9}.0)")
+  expect tab.count(css(".slot:nth-of-type(5).red.landed")) == 1
+  expect tab.count(css(".slot:nth-of-type(6).red")) == 0
 }

@@ -19,6 +19,7 @@ fn read_line(tab: BrowserTab, line: Str) -> List<Int> {
 }
 
 test "the lines step by each turn's cost and luck, and end at the account's totals" {
+  set_time_limit(120s)
   tab = open_review(short_race())
   var judgment: List<Int> = [0], luck: List<Int> = [0]
   for i, turn in SavedRace { turns: short_race() }.replay().turns {

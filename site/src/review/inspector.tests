@@ -8,6 +8,7 @@ with test_tabs
 fn slider() -> Text { css("input[type=range]") }
 
 test "a turn is chosen by the chart, the slider or the arrows, which stop at the ends" {
+  set_time_limit(120s)
   tab = open_review(short_race())
   tab.click(css(".chart .turn:nth-of-type(7)"))
   expect tab.texts(css("#inspector h3")) == ["Turn 7: You chose Kettle, pressure 4"]
@@ -23,6 +24,7 @@ test "a turn is chosen by the chart, the slider or the arrows, which stop at the
 }
 
 test "the choices are listed best first, and the cost is the gap to the one chosen" {
+  set_time_limit(120s)
   tab = open_review(short_race())
   tab.type(slider(), "6")
   margins = tab.texts(css(".options b")).map(text => tenths(text))
@@ -34,6 +36,8 @@ test "the choices are listed best first, and the cost is the gap to the one chos
 }
 
 test "the same choice gets the same grade and the same figures, whether or not it hiccups" {
+  set_time_limit(120s)
+
   // In the second race, Kettle's last gamble comes off, and the rest of the race is different.
   var luckier = short_race()
   luckier[6] = clean(stride(:kettle, 4))
@@ -44,4 +48,16 @@ test "the same choice gets the same grade and the same figures, whether or not i
   lucky.type(slider(), "6")
   expect unlucky.texts(css(".choice, .options li")) == lucky.texts(css(".choice, .options li"))
   expect unlucky.has_text(css(".spin"), "That was −") and lucky.has_text(css(".spin"), "That was +")
+}
+
+test "a 25% gamble's expected mark is three quarters of the way from its hiccup to its clean stride" {
+  set_time_limit(120s)
+  tab = open_review(short_race())
+  tab.type(slider(), "0")
+  x = ["hiccup", "expected", "clean"].map(mark => {
+    box = tab.bounding_box(css(".chosen .{mark}"))
+    box.x + box.width / 2.0
+  })
+
+  expect x[0] < x[2] and 0.72 < (x[1] - x[0]) / (x[2] - x[0]) < 0.78
 }

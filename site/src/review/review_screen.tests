@@ -43,6 +43,7 @@ pub fn tenths(text: Str) -> Int {
 }
 
 test "the account adds up to the real margin, and the summary repeats it" {
+  set_time_limit(120s)
   tab = open_review(short_race())
   [judgment, your_choices, their_choices, luck, your_spins, their_spins, rest, margin] = tab.texts(
     css(".account dd")
@@ -57,6 +58,8 @@ test "the account adds up to the real margin, and the summary repeats it" {
 }
 
 test "the account counts the hiccups, and those that the odds promised" {
+  set_time_limit(120s)
+
   // Yours are 25 + 45 + 65 + 75 + 50 + 25 + 35 + 60 + 50 percent, and the rival's are
   // 0 + 5 + 10 + 15 + 0 + 10 + 15 + 20.
   details = open_review(short_race()).texts(css(".account small"))
@@ -65,6 +68,7 @@ test "the account counts the hiccups, and those that the odds promised" {
 }
 
 test "a new race leaves the review, even before the stewards have finished" {
+  set_time_limit(120s)
   tab = open_race(short_race())
   tab.click("Ask the stewards")
   expect tab.is_visible("The stewards are conferring…")

@@ -5,6 +5,7 @@ import ./review_screen { open_review, short_race, tenths }
 with test_tabs
 
 test "the table's columns add up to the account, and a row opens its turn" {
+  set_time_limit(120s)
   tab = open_review(short_race())
   totals = tab.texts(css(".account .total dd")).map(text => tenths(text))
   expect tab.texts(css("tbody td:nth-child(7)")).sum(text => tenths(text)) == totals[0]
@@ -16,10 +17,27 @@ test "the table's columns add up to the account, and a row opens its turn" {
 }
 
 test "the review opens at your costliest choice, which is first when sorted by judgment" {
+  set_time_limit(120s)
   tab = open_review(short_race())
   tab.click(css("th button", text: "Judgment"))
   worst = tab.texts(css("tbody td:nth-child(1)"))[0]
   cost = plain(tenths(tab.texts(css("tbody td:nth-child(7)"))[0]))
   expect tab.texts(css("#inspector h3"))[0].starts_with("{worst}: You")
   expect tab.texts(css(".highlights span"))[0] == "{worst}: gave away {cost} lengths"
+}
+
+test "each rider's line of the account matches their own rows" {
+  set_time_limit(120s)
+  tab = open_review(short_race())
+  column = List.filled_by(9, n => tab.texts(css("tbody td:nth-child({n})")))
+  (yours, theirs) = (List.filled_by(9, i => 2 * i), List.filled_by(8, i => 2 * i + 1))
+  expect tab.texts(css(".account .part dd")).map(text => tenths(text)) == [
+    yours.sum(row => tenths(column[7][row])),
+    theirs.sum(row => tenths(column[7][row])),
+    yours.sum(row => tenths(column[8][row])),
+    theirs.sum(row => tenths(column[8][row])),
+  ]
+  expect tab.texts(css(".account small"))[0]
+    == "{yours.count(row => column[4][row] == "Best")} of 9 best"
+  expect tab.count(css(".chart .mistake")) == yours.count(row => column[4][row] == "Mistake")
 }

@@ -1,5 +1,7 @@
+import random
 import ./field { Field, field_at, stride }
 import ./move { Move }
+import ./rival { Rival }
 import ./turn { Slot, decide }
 
 pub fn note_of(field: Field, move: Move, slot: Slot) -> Note {
@@ -34,4 +36,24 @@ test "the ledger and the chart of a short finish" {
 
 test "no turns make an empty ledger" {
   expect ledger([]).unforeseen() == 0 and running_gains([]) == [Gains {}]
+}
+
+fn review_a_race(seed: Int) -> Ledger {
+  var rng = random.new(seed), field = Field(), notes = List<Note>()
+  while (if field.to_move == :you { Rival.pym } else { Rival.jack }).decide(field)
+      is some(decision) {
+    turn = Turn { decision, slot: rng.below(20) }
+    notes.push(Note(turn))
+    field = turn.outcome()
+  }
+
+  ledger(notes)
+}
+
+// The unforeseen part is just what's left over, so it would hide any slip in the other two.
+test "judgment and luck explain most of the margin, and credit the better rider" {
+  set_time_limit(120s)
+  ledgers = List.filled_by(6, seed => review_a_race(seed))
+  expect 4 * ledgers.sum(each => each.unforeseen().abs()) < ledgers.sum(each => each.margin.abs())
+  expect ledgers.all(each => each.judgment() > 0)
 }

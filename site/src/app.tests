@@ -120,6 +120,7 @@ test "a new race starts clean, even while a turn is playing or the rival is thin
   tab.click("New race")
   expect tab.is_visible("This gives up the race that you’re in.")
   tab.click("Race The Engine")
+  expect tab.is_visible("Your turn")
   wait(5s)
   expect saved_race(tab).turns.is_empty() and saved_race(tab).rival == :engine
   expect tab.texts(css(".to-run")) == ["Left to run: you 40, The Engine 40"]
@@ -180,4 +181,12 @@ test "the needle rests in the middle of the slot that was drawn" {
   expect tab.attribute(css(".needle"), "transform") == some("rotate({720 + 4 * 18 + 9}.0)")
   expect tab.count(css(".slot:nth-of-type(5).red.landed")) == 1
   expect tab.count(css(".slot:nth-of-type(6).red")) == 0
+}
+
+test "you can't move while the rival's wheel is still spinning" {
+  tab = open_race([clean(stride(:kettle, 1))])
+  wait(1s)
+  expect tab.is_visible("Cinder, pressure 4") and saved_race(tab).turns.size == 2
+  tab.press("1")
+  expect saved_race(tab).turns.size == 2
 }

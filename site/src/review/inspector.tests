@@ -17,6 +17,7 @@ test "a turn is chosen by the chart, the slider or the arrows, which stop at the
   expect tab.count(css(".slot.red")) == 15 and tab.count(css(".slot.red.landed")) == 1
   tab.click("Next turn")
   expect tab.texts(css("#inspector h3")) == ["Turn 8: Mad Jack chose Cinder, pressure 1"]
+  expect tab.name_of(css(".inspector > svg")).contains("Cinder is at 9.")
   tab.type(slider(), "16")
   expect tab.is_disabled("Next turn") and tab.is_enabled("Previous turn")
   tab.type(slider(), "0")

@@ -35,7 +35,7 @@ So "best" means the best that this search found, and it plays for the margin rat
 
 These are proved, for every call that returns:
 
-- **Hiccups follow the odds.** A move's percentage is exactly the share of the wheel's 20 slots that make it hiccup. A spin is one draw from all 20, and is used as it falls. A stride at 0% always gains ground. That the browser's random numbers are even is taken on trust.
+- **Hiccups follow the odds.** A move's percentage is exactly the share of the wheel's 20 slots that make it hiccup. A spin is one draw from all 20, and is used as it falls. A stride goes nowhere just when it hiccups, so one at 0% always gains ground. That the browser's random numbers are even is taken on trust.
 - **The rival never sees a result in advance.** A spin needs a finished decision. The compiler checks that only the wheel draws random numbers, and that neither the rivals nor the stewards call it.
 - **An unlucky spin never makes a mistake.** The same decision gets the same grade and cost whichever slot comes up. Every allowed move is weighed, and a choice is graded best just when none was expected to do better.
 - **No choice can earn luck.** Over the 20 slots, a move's luck averages to within 0.05 lengths of zero. A move with no risk has none.

@@ -35,6 +35,14 @@ pub proof fn hiccups_follow_the_odds(decision: Decision) {
   claim hiccups * 100 == percent(decision.risk()) * slot_count
 }
 
+// What happens on the track is what the wheel said: a stride goes nowhere just when it hiccuped.
+pub proof fn the_track_obeys_the_wheel(turn: Turn) {
+  require turn.decision.move.order != :vent
+
+  spec runner = turn.decision.move.runner
+  claim turn.hiccuped() == (turn.outcome().horse(runner).at == turn.decision.field.horse(runner).at)
+}
+
 // A stride that's shown at 0% always gains ground.
 pub proof fn a_safe_stride_never_fails(turn: Turn) {
   spec move = turn.decision.move

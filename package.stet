@@ -5,5 +5,7 @@ limits site
   may connect to self
   // Nothing but the wheel can draw a random number, so nothing can peek at one or draw again.
   only site/src/rules/wheel may use Random
+  // Nor can anything put a loaded wheel in its place.
+  nobody may use Random.implement
 
 ui site/

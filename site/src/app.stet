@@ -6,7 +6,17 @@ import ./keys
 import ./play/race_screen { RaceScreen }
 import ./review/review_screen { ReviewScreen }
 import ./review/stewards
+import ./rules/race { Race }
+import ./rules/wheel
+import ./saved { SavedRace }
 import ./sounds
+
+// Chance has one way into a race, so nobody can look at a result, or make one up, on the side.
+// Each function that's let off here has claims of its own.
+claim never uses Random except [wheel.spin]
+claim never uses wheel.spin except [game.take_turn]
+claim never uses game.take_turn except [game.choose, game.ride_for_rival]
+claim never uses Race.add except [game.take_turn, SavedRace.replay]
 
 type Popup = new_race | rules
 

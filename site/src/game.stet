@@ -51,20 +51,32 @@ pub fn start(chosen: Rival) {
   @race = Race()
   @playback = none
   @eyed = none
-  @kept.set(SavedRace.of(@rival, @race))
+  save()
 }
 
+fn save() { @kept.set(SavedRace.of(@rival, @race)) }
+
 pub fn choose(move: Move) {
+  claim take_turn.calls.size <= 1
+  claim before take_turn(decision) { decision.move == move }
+
   sounds.wake()
   if @is_your_turn and Decision.of(@race.field, move) is some(decision) { take_turn(decision) }
 }
 
 fn take_turn(decision: Decision) {
-  turn = wheel.spin(decision)
-  if not @race.add(turn) { return }
+  // Whoever is riding, there's one spin, for the move that was chosen, and the race gets that spin.
+  claim wheel.spin.calls.size == 1 and Race.add.calls.size == 1
+  claim before wheel.spin(spun_for) { spun_for == decision }
+  claim before Race.add(_, added) { last wheel.spin returned spun and added == spun }
 
   // The spin is saved before it's shown, so a reload can't take a hiccup back.
-  @kept.set(SavedRace.of(@rival, @race))
+  claim after Race.add(_, _) returned true { save called }
+  claim before show(shown) { Race.add(_, shown) returned true and save called }
+
+  turn = wheel.spin(decision)
+  if not @race.add(turn) { return }
+  save()
   show(turn)
 }
 
@@ -93,6 +105,9 @@ task play_back {
 
 task ride_for_rival {
   run while @is_rivals_turn
+
+  // The rival can't try one move, and then take another.
+  claim take_turn.calls.size <= 1
 
   await sleep(thinking_time)
   (rider, seen) = (@rival, @race.field)

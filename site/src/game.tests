@@ -1,0 +1,70 @@
+import json
+import test_tabs { BrowserTab, becomes_true, open_blank_tab, wait }
+import ./helpers { clean, open_race, pressure, saved_race }
+import ./rules/field { stride }
+import ./rules/move { Side }
+import ./saved { SavedTurn }
+
+with test_tabs
+
+// Everyone has had one stride at full pressure, so another has a 45% chance of a hiccup.
+fn warm_race() -> List<SavedTurn> {
+  [
+    clean(stride(:kettle, 4)),
+    clean(stride(:cinder, 4)),
+    clean(stride(:piston, 4)),
+    clean(stride(:rivet, 4)),
+  ]
+}
+
+// Takes the race up again from `turns`, and returns the turn that comes next.
+fn next_turn(tab: BrowserTab, turns: List<SavedTurn>) -> Turn {
+  tab.store(:tab, "race", json.encode(SavedRace { turns }))
+  tab.visit("/")
+  if turns.size % 2 == 0 { tab.click(pressure("kettle", 4)) } else { wait(500ms) }
+  saved_race(tab).replay().turns[turns.size]
+}
+
+// A second chance would make it 20%, and a second spin after a clean one would make it 70%.
+test "at 45%, you and the rival each hiccup about 45 times in 100" {
+  set_time_limit(120s)
+  side = each(Side.you, Side.rival)
+  var turns = warm_race()
+  if side == :rival { turns.push(clean(stride(:piston, 1))) }
+  tab = open_blank_tab()
+  tab.store(:local, "sound", "false")
+  taken = List.filled_by(100, _ => next_turn(tab, turns))
+  expect taken.all(turn => turn.decision.side() == side and turn.decision.risk() == 9)
+  expect 30 <= taken.count(turn => turn.hiccuped()) <= 60
+}
+
+test "a reload in the middle of the rival's spin keeps that spin" {
+  tab = open_race(warm_race() + [clean(stride(:piston, 1))])
+  wait(600ms)
+  spun = saved_race(tab).turns
+  expect spun.size == 6 and not tab.is_visible("Your turn")
+  tab.reload()
+  wait(5s)
+  expect saved_race(tab).turns == spun and tab.is_visible("Your turn")
+}
+
+test "all through a race, the rival that you picked plays the move that it decides on" {
+  set_time_limit(120s)
+  picked = each(Rival.jack, Rival.pym, Rival.engine)
+  tab = open_blank_tab()
+  tab.store(:local, "sound", "false")
+  tab.visit("/")
+  tab.set_frame_rate(4)
+  tab.click("New race")
+  tab.click("Race {picked.label}")
+  var run = Race()
+  while run.field.winner() is none {
+    tab.click(pressure(if run.field.horse(:kettle).is_home() { "piston" } else { "kettle" }, 2))
+    wait(6s)
+    run = saved_race(tab).replay()
+  }
+
+  theirs = run.turns.map(turn => turn.decision).filter(decision => decision.side() == :rival)
+  expect theirs.size >= 8
+  expect theirs.all(decision => picked.decide(decision.field) == some(decision))
+}

@@ -1,6 +1,8 @@
 // The four horses on the track, and what a move does to them.
-import ./horse { Horse, Position, Risk, finish, gate }
+import ./horse { Horse, Position, Risk, finish, gate, percent }
 import ./move { Move, Pressure, Runner, Side, orders }
+
+part field_laws
 
 // How far behind it a hiccuping horse can kick, and how far a vent blows in each direction.
 pub const kick_reach = 4
@@ -104,6 +106,8 @@ fn Field.occupant(self, at: Int) -> Runner? {
 
 // The horse that a hiccup would kick.
 pub fn Field.follower(self, runner: Runner) -> Runner? {
+  claim every other: Runner { (result == some(other)) == is_follower(self, runner, other) }
+
   for gap in 1..=kick_reach {
     if @occupant(@horse(runner).at - gap) is some(found) { return found }
   }

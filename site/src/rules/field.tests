@@ -1,5 +1,3 @@
-import ./horse { percent }
-
 // Four cold horses on the rail. The first two are yours.
 pub fn field_at(
   kettle: Position,
@@ -69,6 +67,15 @@ test "a vent cools the horse, and blows aside only the rivals within two lengths
   next = field.after(vent(:kettle), false)
   expect next.horses.map(horse => horse.is_aside) == [false, false, true, false]
   expect places(next) == places(field) and next.horse(:kettle).heat == 0
+}
+
+test "a vent leaves alone the horses that are in the gate or at home" {
+  near_gate = with_horse(field_at(0, 0, 0, 1), :kettle, Horse { at: 2, heat: 1 })
+  expect near_gate.after(vent(:kettle), false).horses.map(horse => horse.is_aside)
+    == [false, false, false, true]
+  near_home = with_horse(field_at(0, 0, 20, 19), :kettle, Horse { at: 18, heat: 1 })
+  expect near_home.after(vent(:kettle), false).horses.map(horse => horse.is_aside)
+    == [false, false, false, true]
 }
 
 test "a horse on the verge is out of the way, and its next stride is two shorter" {

@@ -40,6 +40,9 @@ pub fn assess(decision: Decision) -> Assessment {
   claim result.decision == decision
   claim every move in decision.field.moves() { result.options.any(option => option.move == move) }
 
+  // The figures are those of a search four turns deep, from the field as it was before the spin.
+  claim is_permutation(result.options, search.prospects(decision.field, 4))
+
   var options = search.prospects(decision.field, stewards_depth)
   options.sort_by(option => -option.expected())
   chosen = options.first_where(option => option.move == decision.move)

@@ -1,6 +1,7 @@
 // The opponents. Each sees the field and nothing else.
 import json { Json }
 import ./field { Field }
+import ./grading { assess }
 import ./horse { max_heat }
 import ./move { Move, max_pressure }
 import ./search
@@ -18,6 +19,7 @@ pub Rival is Json
 pub fn Rival.decide(self, field: Field) -> Decision? {
   claim never uses Random
   claim if result is some(decision) { decision.field == field }
+  claim (result is none) == (field.winner() is not none)
 
   best = match self {
     :jack => flat_out(field)
@@ -26,6 +28,12 @@ pub fn Rival.decide(self, field: Field) -> Decision? {
   }
 
   Decision.of(field, try best)
+}
+
+pub proof fn the_engine_is_always_graded_best(field: Field) {
+  claim if Rival.engine.decide(field) returns some(decision) {
+    if assess(decision) returns assessment { assessment.grade() == :best }
+  }
 }
 
 fn best_move(field: Field, depth: search.Depth) -> Move? {

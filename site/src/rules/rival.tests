@@ -1,5 +1,6 @@
 import random
-import ./field { field_at, stride }
+import ./field { field_at, stride, vent, with_horse }
+import ./horse { Horse }
 import ./move { Side }
 import ./turn { Turn }
 
@@ -24,4 +25,22 @@ fn winner(yours: Rival, theirs: Rival, seed: Int) -> Side {
 
 test "Miss Pym usually beats Mad Jack, even when he starts" {
   expect List.filled_by(200, seed => winner(:jack, :pym, seed)).count(side => side == :rival) > 120
+}
+
+test "The Engine's move is graded best" (field: Field) {
+  decision = Rival.engine.decide(field) else return
+  expect assess(decision).grade() == :best
+}
+
+test "Mad Jack drives his cooler horse flat out, and only vents one that's boiling" {
+  field = with_horse(field_at(1, 2, 0, 5, to_move: :rival), :cinder, Horse { at: 9, heat: 9 })
+  expect Rival.jack.decide(field)?.move == some(stride(:rivet, 4))
+  boiling = with_horse(field, :cinder, Horse { at: 9, heat: 10 })
+  expect Rival.jack.decide(boiling)?.move == some(vent(:cinder))
+}
+
+test "Miss Pym thinks about your reply, and no further" (field: Field) {
+  decision = Rival.pym.decide(field) else return
+  chosen = search.prospect(field, decision.move, 2)
+  expect search.prospects(field, 2).all(other => other.expected() <= chosen.expected())
 }

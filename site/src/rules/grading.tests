@@ -1,4 +1,4 @@
-import ./field { field_at, stride, with_horse }
+import ./field { field_at, stride, vent, with_horse }
 import ./horse { Horse }
 import ./turn { decide }
 
@@ -19,8 +19,16 @@ test "the only way to win is never marked down, however long the odds" {
   expect assess(decide(field, stride(:piston, out - 2))).grade() is :best | :sound
 }
 
-test "a certain win is never marked down for want of a wider margin" {
+test "in these finishes, with Cinder far back, a safe trot home is graded best or sound" {
   (behind, heat) = (each(1..=8), each(0, 5, 10))
   field = with_horse(field_at(20, 17, 3, 0), :rivet, Horse { at: 17 - behind, heat })
   expect assess(decide(field, stride(:piston, 1))).grade() is :best | :sound
+}
+
+test "grades go by the margin, so a certain win can be a mistake" {
+  // Rivet can't get home in one stride, so Piston can vent and then trot home at no risk.
+  hot = with_horse(field_at(20, 0, 20, 0), :piston, Horse { at: 18, heat: 3 })
+  field = with_horse(hot, :rivet, Horse { at: 13, is_aside: true })
+  assessment = assess(decide(field, vent(:piston)))
+  expect assessment.chosen.expected() > 0 and assessment.grade() == :mistake
 }

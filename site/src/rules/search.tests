@@ -1,5 +1,5 @@
 import ./field { field_at, stride, vent, with_horse }
-import ./horse { Horse }
+import ./horse { Horse, percent }
 import ./turn { Turn, decide }
 
 test "a last gamble is weighed at its odds" {
@@ -51,4 +51,40 @@ test "the search agrees with spinning every slot, apart from rounding" (field: F
   if found.is_empty() { return }
   one = found[Int(pick) % found.size]
   expect (F64(one.expected()) - plain_worth(field, one.move, 2, field.to_move)).abs() <= 1.02
+}
+
+// Spinning every slot is too slow to go four turns deep, so this model weighs the two results by
+// their odds. It finds its own moves, and never rounds.
+fn deep_margin(field: Field, depth: Int, side: move.Side) -> F64 {
+  if field.winner() is not none { return 10.0 * F64(field.lead(side)) }
+  if depth == 0 {
+    return F64(estimate.margin(field)) / (if field.to_move == side { 100.0 } else { -100.0 })
+  }
+
+  var best: F64? = none
+  for runner in move.Runner.all {
+    for order in move.orders {
+      tried = Move { runner, order }
+      if not field.allows(tried) { continue }
+      odds = F64(percent(field.risk(tried))) / 100.0
+      worth = odds * deep_margin(field.after(tried, true), depth - 1, side)
+        + (1.0 - odds) * deep_margin(field.after(tried, false), depth - 1, side)
+      so_far = best else worth
+      best = if field.to_move == side { max(so_far, worth) } else { min(so_far, worth) }
+    }
+  }
+
+  best else panic("there's a move until the race is over")
+}
+
+// Rounding to tenths can be off by 0.5, and each of the three turns below by 0.005 more.
+test "four turns deep, the search agrees with weighing every result" (field: Field, pick: u8) {
+  set_time_limit(120s)
+  moves = field.moves()
+  if moves.is_empty() { return }
+  one = prospect(field, moves[Int(pick) % moves.size], 4)
+  for (found, hiccups) in [(one.clean, false), (one.hiccup, one.risk > 0)] {
+    modeled = deep_margin(field.after(one.move, hiccups), 3, field.to_move)
+    expect (F64(found) - modeled).abs() <= 0.52
+  }
 }

@@ -55,12 +55,16 @@ pub fn Assessment.best(self) -> Prospect { @options[0] }
 // The ground that the choice gave away, compared with the best one.
 pub fn Assessment.cost(self) -> Tenths {
   claim result >= 0
+  claim every option in @options { option.expected() <= @chosen.expected() + result }
+  claim any option in @options { option.expected() == @chosen.expected() + result }
 
   @best().expected() - @chosen.expected()
 }
 
 pub fn Assessment.grade(self) -> Grade {
   claim (result == :best) == @options.all(option => option.expected() <= @chosen.expected())
+  claim (result == :sound) == (0 < @cost() <= 5)
+  claim (result == :mistake) == (@cost() >= 15)
 
   grade_for(@cost())
 }

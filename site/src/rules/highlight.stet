@@ -3,7 +3,23 @@ import ./review { Note }
 
 pub type Highlight = costliest | good_but_unlucky | poor_but_lucky
 
+spec fn is_example(kind: Highlight, note: Note) -> Bool {
+  note.side() == :you and match kind {
+    :costliest => note.cost() > 0
+    :good_but_unlucky => note.cost() <= 5 and note.luck() < 0
+    :poor_but_lucky => 5 < note.cost() <= note.luck()
+  }
+}
+
 pub fn Highlight.find(self, notes: [Note]) -> Int? {
+  claim if result is some(at) { 0 <= at < notes.size and is_example(self, notes[at]) }
+  claim if result is none { notes.all(note => not is_example(self, note)) }
+  claim if self == :costliest and result is some(at) {
+    every note in notes {
+      if note.side() == :you { note.cost() <= notes[at].cost() }
+    }
+  }
+
   candidates = List
     .filled_by(notes.size, i => i)
     .filter(i => notes[i].side() == :you and @strength(notes[i]) > 0)

@@ -1,5 +1,5 @@
 import random
-import ./field { Field, field_at, stride }
+import ./field { field_at, stride }
 import ./move { Move }
 import ./rival { Rival }
 import ./turn { Slot, decide }

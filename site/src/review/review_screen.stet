@@ -1,17 +1,14 @@
 // The stewards' review of a finished race.
 import ./account { Account }
 import ./chart { Chart }
-import ./figures { plain }
+import ./headline { headline, summary }
 import ./highlights { Highlights }
 import ./inspector { Inspector }
 import ./stewards
 import ./turn_table { TurnTable }
 import ../game
 import ../rules/highlight { Highlight }
-import ../rules/move { Side }
-import ../rules/review { Ledger, Note }
-import ../rules/search { Tenths }
-import ../rules/verdict { Cause, verdict }
+import ../rules/review { Note }
 import ../words
 
 pub view ReviewScreen(on.race_again) {
@@ -32,12 +29,11 @@ pub view ReviewScreen(on.race_again) {
 view Review(notes: List<Note>, on.race_again) {
   var selected = Highlight.costliest.find(notes) else 0
   live ledger = review.ledger(notes)
-  live found = verdict(@ledger)
 
   <div class="review">
     <header>
       <div>
-        <h2 tabindex="-1" autofocus>{headline(@found.winner, @found.cause, @found.was_opposed)}</h2>
+        <h2 tabindex="-1" autofocus>{headline(@ledger)}</h2>
         <p class="summary">"{words.result(game.field, game.rival)} {summary(@ledger)}"</p>
       </div>
       <button class="primary" on.click={on.race_again()}>"Race again"</button>
@@ -67,25 +63,4 @@ view Review(notes: List<Note>, on.race_again) {
       "The stewards search four turns ahead, and weigh every spin at its odds. A choice costs whatever it falls short of the best one by, and is graded before the wheel is looked at. Luck is the gap between what the odds promised and what the wheel gave. What lay beyond the search is unforeseen."
     </p>
   </div>
-}
-
-table headline(winner: Side, cause: Cause, was_opposed: Bool) -> Str {
-  :you   | :judgment | true  => "Won in spite of the wheel"
-  :you   | :judgment | false => "Won on merit"
-  :you   | :luck     | true  => "The wheel won it for you"
-  :you   | :luck     | false => "More lucky than clever"
-  :rival | :judgment | true  => "Lucky, but outridden"
-  :rival | :judgment | false => "Outridden"
-  :rival | :luck     | true  => "Robbed by the wheel"
-  :rival | :luck     | false => "Mostly bad luck"
-  _      | :neither  | _     => "Too close to explain"
-}
-
-fn summary(ledger: Ledger) -> Text {
-  "You {change(ledger.judgment())} through judgment, and {change(ledger.luck())} through luck."
-}
-
-fn change(tenths: Tenths) -> Text {
-  if tenths == 0 { return "broke even" }
-  "{if tenths > 0 { "gained" } else { "lost" }} {plain(tenths)} lengths"
 }

@@ -1,13 +1,14 @@
 import test_tabs { BrowserTab, becomes_true, css, role }
+import ./figures { plain }
 import ../helpers { clean, open_race, red }
 import ../rules/field { stride }
-import ../saved { SavedTurn }
+import ../rules/rival { Rival }
+import ../saved { SavedRace, SavedTurn }
 
 with test_tabs
 
 // You take both horses home at full pressure, with one hiccup. The rival ambles, and stops at 12
-// and
-// 10.
+// and 10.
 pub fn short_race() -> List<SavedTurn> {
   [
     clean(stride(:kettle, 4)),
@@ -28,6 +29,17 @@ pub fn short_race() -> List<SavedTurn> {
     clean(stride(:rivet, 1)),
     clean(stride(:piston, 1)),
   ]
+}
+
+// You ride as The Engine would, and hiccup whenever you can. Mad Jack never does.
+pub fn cursed_race() -> List<SavedTurn> {
+  var turns = List<SavedTurn>()
+  loop {
+    field = SavedRace { turns }.replay().field
+    is_yours = field.to_move == :you
+    decision = (if is_yours { Rival.engine } else { Rival.jack }).decide(field) else return turns
+    turns.push(if is_yours { red(decision.move) } else { clean(decision.move) })
+  }
 }
 
 pub fn open_review(turns: List<SavedTurn>) -> BrowserTab {
@@ -55,6 +67,27 @@ test "the account adds up to the real margin, and the summary repeats it" {
   expect tab.texts(css(".summary")) == [
     "You beat Mad Jack by 18 lengths. You gained {plain(judgment)} lengths through judgment, and gained {plain(luck)} lengths through luck.",
   ]
+}
+
+test "a race that's lost to the wheel is called that, and no hiccup is called a mistake" {
+  set_time_limit(120s)
+  turns = cursed_race()
+  left = SavedRace { turns }.replay().field.remaining(:you)
+  tab = open_race(turns)
+  expect tab.texts(css(".commentary h2, .finish h2"))
+    == ["Mad Jack wins", "Mad Jack beat you by {left} lengths."]
+  tab.click("Ask the stewards")
+  expect becomes_true(10s, () => tab.is_visible(css(".account")))
+  expect tab.texts(css(".review h2")) == ["Robbed by the wheel"]
+  [judgment, luck, margin] = tab.texts(css(".account .total dd")).map(text => tenths(text))
+    else panic("the account has three totals")
+  expect luck < 0 < judgment and margin == -10 * left
+  expect tab.texts(css(".summary")) == [
+    "Mad Jack beat you by {left} lengths. You gained {plain(judgment)} lengths through judgment, and lost {plain(luck)} lengths through luck.",
+  ]
+  expect tab.texts(css(".account .part dd"))[0] == "0.0"
+  expect tab.count(css(".chart .hiccup")) > 0 and tab.count(css(".chart .mistake")) == 0
+  expect tab.texts(css(".highlights b")) == ["Good call, bad spin"]
 }
 
 test "the account counts the hiccups, and those that the odds promised" {

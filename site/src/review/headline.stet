@@ -1,0 +1,54 @@
+// The words at the top of the review.
+import ./figures { plain }
+import ../rules/move { Side }
+import ../rules/review { Ledger }
+import ../rules/search { Tenths }
+import ../rules/verdict { Cause, verdict }
+
+pub fn headline(ledger: Ledger) -> Str {
+  spec margin = ledger.margin
+  spec judgment = ledger.judgment()
+  spec luck = ledger.luck()
+
+  // No headline says anything that the account below it contradicts.
+  claim match result {
+    "Won in spite of the wheel" => margin > 0 and luck < 0 < judgment
+    "Won on merit" => margin > 0 and judgment > 0 and judgment >= luck >= 0
+    "The wheel won it for you" => margin > 0 and judgment < 0 < luck
+    "More lucky than clever" => margin > 0 and luck > judgment >= 0
+    "Lucky, but outridden" => margin <= 0 and judgment < 0 < luck
+    "Outridden" => margin <= 0 and judgment < 0 and judgment <= luck <= 0
+    "Robbed by the wheel" => margin <= 0 and luck < 0 < judgment
+    "Mostly bad luck" => margin <= 0 and luck < judgment <= 0
+    "Too close to explain" => if margin > 0 {
+      max(judgment, luck) <= 0
+    } else {
+      min(judgment, luck) >= 0
+    }
+    else => false
+  }
+
+  found = verdict(ledger)
+  title(found.winner, found.cause, found.was_opposed)
+}
+
+table title(winner: Side, cause: Cause, was_opposed: Bool) -> Str {
+  :you   | :judgment | true  => "Won in spite of the wheel"
+  :you   | :judgment | false => "Won on merit"
+  :you   | :luck     | true  => "The wheel won it for you"
+  :you   | :luck     | false => "More lucky than clever"
+  :rival | :judgment | true  => "Lucky, but outridden"
+  :rival | :judgment | false => "Outridden"
+  :rival | :luck     | true  => "Robbed by the wheel"
+  :rival | :luck     | false => "Mostly bad luck"
+  _      | :neither  | _     => "Too close to explain"
+}
+
+pub fn summary(ledger: Ledger) -> Text {
+  "You {change(ledger.judgment())} through judgment, and {change(ledger.luck())} through luck."
+}
+
+fn change(tenths: Tenths) -> Text {
+  if tenths == 0 { return "broke even" }
+  "{if tenths > 0 { "gained" } else { "lost" }} {plain(tenths)} lengths"
+}

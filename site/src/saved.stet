@@ -13,13 +13,53 @@ pub fn SavedRace.of(rival: Rival, race: Race) -> SavedRace {
   SavedRace { rival, turns }
 }
 
+spec fn is_saved_as(turn: Turn, saved: SavedTurn) -> Bool {
+  turn.decision.move == saved.move and turn.slot == saved.slot
+}
+
 // If a turn breaks the rules, the race is taken up from just before it.
 pub fn SavedRace.replay(self) -> Race {
+  // Each turn keeps the move and the spin that it was saved with.
+  claim result.turns.size <= @turns.size
+  claim every i, turn in result.turns { is_saved_as(turn, @turns[i]) }
+  claim if result.turns.size < @turns.size {
+    not result.field.allows(@turns[result.turns.size].move)
+  }
+
   var race = Race()
-  for turn in @turns {
+  for done, turn in @turns {
+    invariant race.turns.size == done
+    invariant every i, replayed in race.turns { is_saved_as(replayed, @turns[i]) }
+
     decision = Decision.of(race.field, turn.move) else break
     _ = race.add(Turn { decision, slot: turn.slot })
   }
 
   race
+}
+
+// So a reload can't change a spin, or take one back.
+pub proof fn a_saved_race_comes_back(rival: Rival, race: Race) {
+  claim if SavedRace.of(rival, race) returns saved {
+    saved.rival == rival and if saved.replay() returns loaded { loaded == race }
+  } by {
+    if SavedRace.of(rival, race) returns saved {
+      if saved.replay() returns loaded {
+        prove every i in 0..loaded.turns.size { loaded.turns[i] == race.turns[i] } by {
+          same_moves_and_spins_make_the_same_turns(loaded, race, i)
+        }
+      }
+    }
+  }
+}
+
+proof fn same_moves_and_spins_make_the_same_turns(one: Race, other: Race, at: Int) {
+  require 0 <= at < one.turns.size <= other.turns.size
+  require every i, turn in one.turns {
+    turn.decision.move == other.turns[i].decision.move and turn.slot == other.turns[i].slot
+  }
+
+  claim one.turns[at] == other.turns[at]
+
+  if at > 0 { same_moves_and_spins_make_the_same_turns(one, other, at - 1) }
 }

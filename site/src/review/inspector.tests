@@ -2,6 +2,8 @@ import test_tabs { css }
 import ./review_screen { open_review, short_race, tenths }
 import ../helpers { clean, red }
 import ../rules/field { stride }
+import ../rules/highlight { Highlight }
+import ../saved { SavedRace }
 
 with test_tabs
 
@@ -61,4 +63,42 @@ test "a 25% gamble's expected mark is three quarters of the way from its hiccup 
   })
 
   expect x[0] < x[2] and 0.72 < (x[1] - x[0]) / (x[2] - x[0]) < 0.78
+}
+
+test "every turn is shown with its own options, figures, spin and luck" {
+  set_time_limit(120s)
+  tab = open_review(short_race())
+  rows = List.filled_by(9, n => tab.texts(css("tbody td:nth-child({n})")))
+  for i, turn in SavedRace { turns: short_race() }.replay().turns {
+    (note, odds) = (Note(turn), 5 * turn.decision.risk())
+    options = note.assessment.options
+    tab.type(slider(), "{i}")
+    expect tab.texts(css(".options .name")) == options.map(option => words.move_name(option.move))
+    expect tab.texts(css(".options .odds")) == options.map(option => "{5 * option.risk}%")
+    expect tab.texts(css(".options b")).map(text => tenths(text))
+      == options.map(option => option.expected())
+    expect tab.texts(css(".choice .grade")) == [note.grade().label]
+    expect tab.texts(css(".dial .percent")) == ["{odds}%"] and rows[5][i] == "{odds}%"
+    if odds == 0 {
+      expect tab.has_text(css(".spin"), "No luck came into it.") and rows[6][i] == "No risk"
+      continue
+    }
+
+    rider = if i % 2 == 0 { "you" } else { "Mad Jack" }
+    expect tab.has_text(css(".spin"), "That was {signed(note.luck())} lengths of luck for {rider}.")
+    expect tab.count(css(".slot:nth-of-type({turn.slot + 1}).landed")) == 1
+    expect rows[6][i] == if 5 * turn.slot < odds { "Hiccup" } else { "Clean" }
+  }
+}
+
+test "each highlight opens the turn that it names, and gives that turn's figures" {
+  set_time_limit(120s)
+  tab = open_review(short_race())
+  expect tab.texts(css(".highlights b")) == ["Your costliest choice", "Got away with it"]
+  notes = SavedRace { turns: short_race() }.replay().turns.map(turn => Note(turn))
+  at = Highlight.poor_but_lucky.find(notes) else panic("a gamble came off")
+  expect tab.texts(css(".highlights span"))[1]
+    == "Turn {at + 1}: gave away {plain(notes[at].cost())}, and the wheel paid {plain(notes[at].luck())}"
+  tab.click(css(".highlights button:last-child"))
+  expect tab.texts(css("#inspector h3"))[0].starts_with("Turn {at + 1}: You")
 }

@@ -9,6 +9,9 @@ var is_asked_for = false
 pub live is_ready = game.winner is not none and @notes.size == game.race.turns.size
 pub live is_open = @is_asked_for and game.winner is not none
 
+// A review is never of some other race, however the stewards were interrupted.
+tested claim if @is_ready { @notes.map(note => note.turn) == game.race.turns }
+
 task forget_last_race {
   run while game.winner is none
 

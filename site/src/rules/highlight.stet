@@ -11,12 +11,16 @@ spec fn is_example(kind: Highlight, note: Note) -> Bool {
   }
 }
 
+spec fn ground(kind: Highlight, note: Note) -> Int {
+  if kind == :costliest { note.cost() } else { note.luck().abs() }
+}
+
 pub fn Highlight.find(self, notes: [Note]) -> Int? {
   claim if result is some(at) { 0 <= at < notes.size and is_example(self, notes[at]) }
   claim if result is none { notes.all(note => not is_example(self, note)) }
-  claim if self == :costliest and result is some(at) {
+  claim if result is some(at) {
     every note in notes {
-      if note.side() == :you { note.cost() <= notes[at].cost() }
+      if is_example(self, note) { ground(self, note) <= ground(self, notes[at]) }
     }
   }
 

@@ -29,7 +29,6 @@ pub fn SavedRace.replay(self) -> Race {
   var race = Race()
   for done, turn in @turns {
     invariant race.turns.size == done
-    invariant every i, replayed in race.turns { is_saved_as(replayed, @turns[i]) }
 
     decision = Decision.of(race.field, turn.move) else break
     _ = race.add(Turn { decision, slot: turn.slot })

@@ -19,7 +19,7 @@ On each turn, press one order for one of your two blue horses, or use the keys 1
 - **Venting** takes a turn and clears a horse's heat. It blows rivals within 2 lengths onto the verge, where nothing can hit them, but their next stride is 2 shorter.
 - **Jostling.** A horse that's landed on, or kicked onto another, drops back to the next free place. Horses in the gate or at home are safe from everything.
 
-Each tab keeps its own race, which outlasts a reload but not the tab. A spin is saved before it's shown, so reloading doesn't take it back.
+Each tab keeps its own race, which outlasts a reload but not the tab. A spin is saved before it's shown, so reloading doesn't take it back, unless the browser refuses to store it.
 
 ## How the review works
 
@@ -29,38 +29,42 @@ The stewards search four turns ahead, over every choice and both results of ever
 - **Luck** is what each spin was worth, less what its odds promised.
 - **Unforeseen** is the remainder of the real margin: the worth of going first, and what lay beyond the search.
 
-So "best" means the best that this search found, and it plays for the margin rather than for the chance of winning. The Engine uses the same search, and so is always graded best.
+So "best" means the best that this search found, and it plays for the margin rather than for the chance of winning. Even a move that's certain to win can be a mistake, if another would win by more. The Engine uses the same search, and so is always graded best.
 
 ## The rules that it keeps
 
-These are proved, for every call that returns:
+These are proved, for every call that returns. Each ends by saying where its proof stops, if that matters.
 
-- **Hiccups follow the odds.** A move's percentage is exactly the share of the wheel's 20 slots that make it hiccup. A spin is one draw from all 20, and is used as it falls. A stride goes nowhere just when it hiccups, so one at 0% always gains ground. That the browser's random numbers are even is taken on trust.
-- **The rival never sees a result in advance.** A spin needs a finished decision. The compiler checks that only the wheel draws random numbers, and that neither the rivals nor the stewards call it.
-- **An unlucky spin never makes a mistake.** The same decision gets the same grade and cost whichever slot comes up. Every allowed move is weighed, and a choice is graded best just when none was expected to do better.
-- **No choice can earn luck.** Over the 20 slots, a move's luck averages to within 0.05 lengths of zero. A move with no risk has none.
-- **The chart and the account agree.** Each of the chart's points is the sum of the turns so far, and the account's two totals are the sums of them all.
+- **Hiccups follow the odds, for both sides.** A move's percentage is exactly the share of the wheel's 20 slots that make it hiccup. A turn has one spin, which is one draw from all 20, and is added to the race as it falls. A stride goes nowhere just when it hiccups, so one at 0% always gains ground. That game.stet doesn't wind the race back afterward is only tested, and that the browser's random numbers are even is taken on trust.
+- **The rival never sees a result in advance.** A spin needs a finished decision, and the rival takes at most one turn each time that it's called on. The compiler checks that only the wheel draws random numbers, that nothing can stand in for them, and that the wheel is only spun to take a turn.
+- **The track follows How to play,** with the numbers that are given there: the strides, the odds, the heat, which orders are allowed, whom a hiccup kicks and how far, who is jostled and where to, whom a vent blows aside, and who wins. Nobody else's move touches a horse in the gate, at home or on the verge.
 - **Positions and pressure are whole numbers,** by their types, and no two horses share a place on the rail.
 - **More pressure is a longer stride and worse odds.** Less heat is better odds, and a vent leaves none.
-- **A move gains ground for no horse but its own,** and a hiccup sends back the follower and nobody else.
+- **An unlucky spin never makes a mistake.** The same decision gets the same grade, cost and judgment whichever slot comes up. Every allowed move is weighed, by a search that's asked to go four turns deep. A choice costs what it falls short of the best by, is graded best just when that's nothing, and otherwise by the limits above. The search's own figures are only tested.
+- **The Engine's choice is always graded best,** and every rival has a move until the race is over. That the page plays the choice of the rival that you picked is only tested.
+- **No choice can earn luck.** Over the 20 slots, a move's luck averages to within 0.05 lengths of zero. A move with no risk has none.
+- **The chart and the account agree.** Each of the chart's points is the sum of the turns so far, and the account's two totals are the sums of them all. Each gain goes to the right side and the right line, and the margin is the real one. Unforeseen is whatever is left, so no proof says that it's small.
+- **The headline never contradicts the account,** about who won or which way judgment and luck went. Each highlight is your own strongest turn of its kind, and is left out only if you had none.
+- **A saved race comes back as it was,** with the same moves and spins, and a turn is saved before it's shown. Writing it to the browser's storage as JSON, and reading it back, are only tested.
 
 These are only tested:
 
-- Who the follower is, how far a kick or a jostle sends a horse, and whom a vent blows aside.
-- The search's figures, which are compared with endings worked by hand, and two turns deep with a slow model that spins every slot. The estimate at the end of the search is a rule of thumb.
-- The grades below best, the verdict, the highlights, and which side each gain is credited to.
-- All that the page does and shows: that it spins once for each turn, the odds on the buttons and the wheel, the horses' places, the chart's lines, the account and the table. Page tests read these back, and cover reloads, second tabs, damaged saves and interrupted turns.
+- The search's figures, which are compared with endings worked by hand, two turns deep with a slow model that spins every slot, and four turns deep with one that weighs both results. The estimate at the end of the search is a rule of thumb, which the models share.
+- How Mad Jack and Miss Pym choose.
+- That a review is of the race that was just run. Tests check that after every event.
+- All that the page shows: the odds on the buttons and the wheel, the horses' places, the commentary, the headline and the summary, the chart's lines, the account with its counts, each turn's options, and the table. Page tests read these back, for a race that's won and in part for one that's lost. They also count each side's hiccups over 100 turns, and cover reloads, second tabs, damaged saves and interrupted turns.
 
-Nothing tests how the sounds sound. A saved race is checked against the rules when it's loaded, but someone who edits it can choose their own spins.
+Nothing tests how the sounds sound, or the page doing its own searches when the browser won't start a worker. A saved race is checked against the rules as it's loaded, but someone who edits it can choose their own spins.
 
 ## The code
 
 | In site/src | What it has |
 |-|-|
 | rules/ | The race, the search and the review, with their claims. It has no vars or views |
-| game.stet, saved.stet | The race that's being run, and how it's kept |
+| app.stet | The page, and the claims about who may spin the wheel |
+| game.stet, saved.stet | The race that's being run and how it's kept, with their claims |
 | track/ | The drawing of the course, the horses and the wheel, and a turn's animation |
 | play/ | The race screen and its controls |
-| review/ | The review screen |
+| review/ | The review screen, and the claim about its headline |
 
 The page uses Stet's look, icons, dialog, shortcuts and data_table. It leaves out the shortcuts' help sheet, since each key is printed on its button, and tooltips, since a move's odds and effects have to be in sight on a touch screen too. A turn's choices are a small chart and the account is a sum, so neither is a data_table.

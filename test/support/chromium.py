@@ -1,0 +1,92 @@
+"""One tab of a real Chromium, on the built site, for what Stet's test tabs can't do."""
+import contextlib
+import functools
+import http.server
+import json
+import os
+import select
+import shutil
+import subprocess
+import tempfile
+import threading
+import time
+
+PATIENCE_SECONDS = 60
+
+
+class QuietFiles(http.server.SimpleHTTPRequestHandler):
+    def log_message(self, *_):
+        pass
+
+
+class Tab:
+    def __init__(self, browser):
+        self.browser, self.unread, self.sent, self.session = browser, b"", 0, {}
+        target = self.send("Target.createTarget", url="about:blank")
+        self.session = self.send("Target.attachToTarget", flatten=True, **target)
+
+    def send(self, method, **params):
+        """Sends a DevTools command, and returns its result, or {} if it was refused."""
+        self.sent += 1
+        command = {"id": self.sent, "method": method, "params": params, **self.session}
+        self.browser.stdin.write(json.dumps(command).encode() + b"\0")
+        while True:
+            message = self.receive()
+            if message.get("id") == self.sent:
+                return message.get("result", {})
+
+    def receive(self):
+        while b"\0" not in self.unread:
+            is_ready = select.select([self.browser.stdout], [], [], PATIENCE_SECONDS)[0]
+            more = is_ready and self.browser.stdout.read(65536)
+            assert more, "Chromium stopped answering"
+            self.unread += more
+        message, self.unread = self.unread.split(b"\0", 1)
+        return json.loads(message)
+
+    def run(self, script):
+        """Gives the script's value, or None if it throws or the page is being replaced."""
+        answer = self.send("Runtime.evaluate", expression=script, returnByValue=True)
+        return answer.get("result", {}).get("value")
+
+    def wait_for(self, script):
+        deadline = time.monotonic() + PATIENCE_SECONDS
+        while not (value := self.run(script)):
+            assert time.monotonic() < deadline, f"{script} never came true"
+            time.sleep(0.02)
+        return value
+
+    def text(self, selector):
+        return self.wait_for(f"document.querySelector('{selector}').innerText")
+
+    def click(self, selector):
+        self.wait_for(f"document.querySelector('{selector}').click(), true")
+
+    def visit(self, path):
+        address = os.environ["URL"].rstrip("/") + path
+        self.send("Page.navigate", url=address)
+        self.wait_for(f"location.href == '{address}' && document.readyState == 'complete'")
+
+
+@contextlib.contextmanager
+def open_tab():
+    names = [os.environ.get("CHROME"), os.environ.get("CHROME_PATH"), "chromium", "google-chrome"]
+    program = next((name for name in names if name and shutil.which(name)), None)
+    assert program, "this needs Chromium, on PATH or in CHROME_PATH"
+
+    files = functools.partial(QuietFiles, directory=os.environ["SITE"])
+    server = http.server.ThreadingHTTPServer(("127.0.0.1", int(os.environ["PORT"])), files)
+    threading.Thread(target=server.serve_forever, daemon=True).start()
+
+    with tempfile.TemporaryDirectory(ignore_cleanup_errors=True) as profile:
+        # Chromium reads its commands from descriptor 3, and answers on 4.
+        browser = subprocess.Popen(
+            ["sh", "-c", 'exec "$@" 3<&0 4>&1 >/dev/null 2>&1', "sh", program, "--headless",
+             "--no-sandbox", "--remote-debugging-pipe", f"--user-data-dir={profile}",
+             "--disable-features=BackForwardCacheMemoryControls"],
+            stdin=subprocess.PIPE, stdout=subprocess.PIPE, bufsize=0)
+        try:
+            yield Tab(browser)
+        finally:
+            browser.terminate()
+            browser.wait()

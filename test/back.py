@@ -8,8 +8,30 @@ import json
 from support.chromium import open_tab
 
 # As the page is revived, this notes the heading that it draws first.
-WATCH_FOR_REVIVAL = """addEventListener('pageshow', () => requestAnimationFrame(() =>
-  requestAnimationFrame(() => window.firstHeading = document.querySelector('main h2').innerText)))"""
+WATCH_FOR_REVIVAL = """addEventListener('pageshow', () =>
+  setTimeout(() => window.firstHeading = document.querySelector('main h2').innerText))"""
+
+
+# This holds up the rival's next search until the page has been revived.
+STALL_THE_SEARCH = """const post = Worker.prototype.postMessage
+  Worker.prototype.postMessage = function (...message) {
+    window.isSearching = true
+    Worker.prototype.postMessage = post
+    addEventListener('pageshow', () => post.apply(this, message))
+  }"""
+
+
+def race(rival, pressure, count):
+    """The first `count` turns of a race with no hiccups, which you win on the 15th."""
+    runners = ["kettle", "cinder"] * 4 + ["piston", "rivet"] * 4
+    return {"rival": rival, "turns": [
+        {"move": {"runner": runner, "order": {"stride": pressure if i % 2 else 4}}, "slot": 19}
+        for i, runner in enumerate(runners[:count])]}
+
+
+def store(tab, saved):
+    tab.visit("/icon.svg")
+    tab.run(f"sessionStorage.race = {json.dumps(json.dumps(saved))}")
 
 
 def saved_race(tab):
@@ -45,5 +67,63 @@ def back_takes_no_turn_back(tab):
     assert turns[:4] == played and len(turns) > 4, f"{played} became {turns}"
 
 
+def mid_stride(tab):
+    tab.click(".piston .order")
+
+
+def mid_search(tab):
+    tab.run(STALL_THE_SEARCH)
+    tab.click(".piston .order")
+    tab.wait_for("window.isSearching")
+
+
+def at_the_review(tab):
+    tab.click(".finish .primary")
+    tab.text(".account")
+
+
+def all_that_shows(tab):
+    wait_for_you(tab)
+    shown = [tab.text("main"), tab.run("document.querySelector('.stage > svg').ariaLabel")]
+    if tab.run("document.querySelector('.finish') != null"):
+        at_the_review(tab)
+        shown += [tab.text(".summary"), tab.text(".account")]
+    return shown
+
+
+def back_is_like_a_reload(tab, earlier, leave, later, heading):
+    store(tab, earlier)
+    tab.visit("/")
+    leave(tab)
+    tab.run(WATCH_FOR_REVIVAL)
+    store(tab, later)
+
+    first_heading = go_back(tab)
+    assert first_heading == heading, f"it came back to {first_heading!r}, and not {heading!r}"
+    revived = all_that_shows(tab)
+
+    # The race is the later one, and has grown only if it was the rival's turn.
+    now, count = saved_race(tab), len(later["turns"])
+    assert {**now, "turns": now["turns"][:count]} == later, f"{later} became {now}"
+    assert len(now["turns"]) == count + heading.endswith("thinking…"), f"{later} became {now}"
+
+    tab.visit("/?afresh")
+    reloaded = all_that_shows(tab)
+    assert revived == reloaded, f"Back showed {revived}, but a reload shows {reloaded}"
+
+
 with open_tab() as tab:
     back_takes_no_turn_back(tab)
+    for earlier, leave in [
+        (race("jack", 1, 2), wait_for_you),
+        (race("jack", 1, 2), mid_stride),
+        (race("jack", 1, 2), mid_search),
+        (race("jack", 1, 15), at_the_review),
+    ]:
+        for later, heading in [
+            (race("engine", 2, 0), "Your turn"),
+            (race("pym", 2, 5), "Miss Pym is thinking…"),
+            (race("jack", 2, 15), "You win!"),
+        ]:
+            print(f"left {leave.__name__}, and back to {heading!r}", flush=True)
+            back_is_like_a_reload(tab, earlier, leave, later, heading)

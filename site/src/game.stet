@@ -70,6 +70,11 @@ fn take_turn(decision: Decision) {
   claim before wheel.spin(spun_for) { spun_for == decision }
   claim before Race.add(_, added) { last wheel.spin returned spun and added == spun }
 
+  // It's added to the tab's own race, so no earlier turn is lost.
+  claim before Race.add(so_far, _) {
+    if (old @kept.value).replay() returns tabs { so_far == tabs }
+  }
+
   // The spin is saved before it's shown, so a reload can't take a hiccup back.
   claim after Race.add(_, _) returned true { save called }
   claim before show(shown) { Race.add(_, shown) returned true and save called }

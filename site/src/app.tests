@@ -113,6 +113,20 @@ test "a damaged save starts a new race, and a full browser doesn't stop one" {
   expect positions(tab).starts_with("Kettle is at 3.") and tab.is_visible("Your turn")
 }
 
+test "turns that a full browser refuses outlast a look at another tab, and the player is told" {
+  tab = open_race([clean(stride(:kettle, 1)), clean(stride(:cinder, 1))])
+  tab.set_storage_full(true)
+  tab.click(pressure("piston", 1))
+  wait(5s)
+  seen = positions(tab)
+  expect not seen.contains("Piston is in the gate.") and saved_race(tab).turns.size == 2
+  expect tab.screen().contains("couldn't be saved")
+  tab.hide()
+  tab.show()
+  wait(5s)
+  expect positions(tab) == seen
+}
+
 test "a new race starts clean, even while a turn is playing or the rival is thinking" {
   tab = open_tab("/")
   tab.click(pressure("kettle", 1))

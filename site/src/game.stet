@@ -2,7 +2,6 @@
 import storage
 import worker
 import ./rules/move { Move }
-import ./rules/race { Race }
 import ./rules/rival { Rival }
 import ./rules/turn { Decision, Turn }
 import ./rules/wheel
@@ -15,11 +14,15 @@ const thinking_time = 450ms
 // Each tab keeps its own race, so that two tabs never spin for the same turn.
 live kept = storage.slot("race", SavedRace {}, area: :tab)
 
-pub var race = @kept.value.replay()
-pub var rival = @kept.value.rival
+// These follow what's kept, since Back can revive this page after another visit has raced on.
+pub live race = @kept.value.replay()
+pub live rival = @kept.value.rival
 
-// The latest turn, while the page is still showing it happen. It's already part of the race.
-pub var playback: Playback? = none
+// The turn that this page has begun to show, until it has finished.
+var started: Playback? = none
+
+// The race's latest turn, while the page is still showing it happen.
+pub live playback = if @started?.turn == @race.turns.last() { @started } else { none }
 
 // The field and the turns as the player has seen them so far.
 pub live field = @playback?.turn.decision.field else @race.field
@@ -47,14 +50,12 @@ pub fn look_away(move: Move) {
 }
 
 pub fn start(chosen: Rival) {
-  @rival = chosen
-  @race = Race()
-  @playback = none
+  save(SavedRace { rival: chosen })
+  @started = none
   @eyed = none
-  save()
 }
 
-fn save() { @kept.set(SavedRace.of(@rival, @race)) }
+fn save(latest: SavedRace) { @kept.set(latest) }
 
 pub fn choose(move: Move) {
   claim take_turn.calls.size <= 1
@@ -66,22 +67,22 @@ pub fn choose(move: Move) {
 
 fn take_turn(decision: Decision) {
   // Whoever is riding, there's one spin, for the move that was chosen, and the race gets that spin.
-  claim wheel.spin.calls.size == 1 and Race.add.calls.size == 1
+  claim wheel.spin.calls.size == 1 and SavedRace.plus.calls.size == 1
   claim before wheel.spin(spun_for) { spun_for == decision }
-  claim before Race.add(_, added) { last wheel.spin returned spun and added == spun }
+  claim before SavedRace.plus(_, added) { last wheel.spin returned spun and added == spun }
 
-  // It's added to the tab's own race, so no earlier turn is lost.
-  claim before Race.add(so_far, _) {
-    if (old @kept.value).replay() returns tabs { so_far == tabs }
+  // What's saved is the tab's own race with that turn added, so no earlier one is lost.
+  claim before SavedRace.plus(so_far, _) { so_far == old @kept.value }
+  claim before save(latest) {
+    last SavedRace.plus returned longer and longer == some(latest)
   }
 
   // The spin is saved before it's shown, so a reload can't take a hiccup back.
-  claim after Race.add(_, _) returned true { save called }
-  claim before show(shown) { Race.add(_, shown) returned true and save called }
+  claim after SavedRace.plus(_, _) returned some(_) { save called }
+  claim before show(shown) { SavedRace.plus(_, shown) returned some(_) and save called }
 
   turn = wheel.spin(decision)
-  if not @race.add(turn) { return }
-  save()
+  save(@kept.value.plus(turn) else return)
   show(turn)
 }
 
@@ -89,7 +90,7 @@ fn show(turn: Turn) {
   if Window.matches_media("(prefers-reduced-motion: reduce)") { return sounds.outcome(turn) }
   playing = Playback { turn }
   if playing.is_spinning() { sounds.spin() } else { sounds.outcome(turn) }
-  @playback = playing
+  @started = playing
 }
 
 task play_back {
@@ -103,13 +104,14 @@ task play_back {
     // A hidden tab gets no frames, so a long gap counts as a short one.
     next = Playback { ..playing, elapsed_ms: playing.elapsed_ms + min(now - last_frame, 250.0) }
     if playing.is_spinning() and not next.is_spinning() { sounds.outcome(next.turn) }
-    @playback = if next.is_over() { none } else { next }
+    @started = if next.is_over() { none } else { next }
     last_frame = now
   }
 }
 
 task ride_for_rival {
   run while @is_rivals_turn
+  restart on @race, @rival
 
   // The rival can't try one move, and then take another.
   claim take_turn.calls.size <= 1

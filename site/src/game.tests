@@ -3,6 +3,7 @@ import test_tabs { BrowserTab, becomes_true, open_blank_tab, wait }
 import ./helpers { clean, open_race, pressure, saved_race }
 import ./rules/field { stride }
 import ./rules/move { Side }
+import ./rules/race { Race }
 import ./saved { SavedTurn }
 
 with test_tabs

@@ -37,6 +37,22 @@ pub fn SavedRace.replay(self) -> Race {
   race
 }
 
+// Returns none if the turn was decided for some other field.
+pub fn SavedRace.plus(self, turn: Turn) -> SavedRace? {
+  claim if @replay() returns race { (result is none) == (turn.decision.field != race.field) }
+
+  // It's still the same race, with every turn that it had.
+  claim if result is some(longer) and @replay() returns race {
+    longer.rival == @rival
+      and longer.turns.size == race.turns.size + 1
+      and is_saved_as(turn, longer.turns[race.turns.size])
+      and every i in 0..race.turns.size { longer.turns[i] == @turns[i] }
+  }
+
+  var race = @replay()
+  if race.add(turn) { SavedRace.of(@rival, race) } else { none }
+}
+
 // So a reload can't change a spin, or take one back.
 pub proof fn a_saved_race_comes_back(rival: Rival, race: Race) {
   claim if SavedRace.of(rival, race) returns saved {

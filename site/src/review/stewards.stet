@@ -13,7 +13,7 @@ pub live is_open = @is_asked_for and game.winner is not none
 tested claim if @is_ready { @notes.map(note => note.turn) == game.race.turns }
 
 task forget_last_race {
-  run while game.winner is none
+  restart on game.race
 
   @notes = []
   @is_asked_for = false
@@ -21,6 +21,7 @@ task forget_last_race {
 
 task confer {
   run while game.winner is not none
+  restart on game.race
 
   for turn in copy game.race.turns {
     note = await worker.run(() => Note(turn)) else Note(turn)

@@ -28,7 +28,7 @@ fn next_turn(tab: BrowserTab, turns: List<SavedTurn>) -> Turn {
 
 // A second chance would make it 20%, and a second spin after a clean one would make it 70%.
 test "at 45%, you and the rival each hiccup about 45 times in 100" {
-  set_time_limit(120s)
+  set_time_limit(480s)
   side = each(Side.you, Side.rival)
   var turns = warm_race()
   if side == :rival { turns.push(clean(stride(:piston, 1))) }

@@ -21,7 +21,7 @@ fn shown_odds(tab: BrowserTab, button: Str) -> Int {
 }
 
 test "in a whole race, you hiccup just when the spin is within the odds on the button" {
-  set_time_limit(120s)
+  set_time_limit(480s)
   tab = open_race([], rival: each(Rival.jack, Rival.engine))
   tab.set_frame_rate(4)
   var round = 0

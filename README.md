@@ -5,9 +5,14 @@ Race two steam horses round a narrow track, at openly stated odds. Afterward the
 It's a web page of HTML and SVG, written in Stet. Stet's pages are experimental, and this one has only been tried in Chromium.
 
     stet run --watch    # serves it at http://127.0.0.1:8080, and needs Node 22.15 or later
-    stet test           # runs the tests, some of which need Chromium
+    stet test --scripts # runs the tests, some of which need Chromium and Python 3
     stet prove          # proves the claims
     stet release        # writes the site to site/dist
+
+## Open questions for the owner
+
+- **Should a sure win always be graded best?** Grades go by the expected margin. So with your last horse at 19 and a boiling rival at 18, trotting home at 0% is graded below a 25% gamble, whose hiccup would kick the rival further back but could lose you the race. The Engine takes such gambles. It came up in 21 of 1,500 simulated races, and cost at most 0.4 lengths in those, though it can reach 0.7. Ranking by the chance of winning first would end it, but judgment could then no longer be charted in lengths alone.
+- **Should the headline say when the stewards can't explain a race?** It weighs judgment against luck, and ignores Unforeseen. That was the largest of the three in 43 of those races, and reached 11.7 lengths. One was headed "Won in spite of the wheel", with judgment +1.3, luck −7.9 and Unforeseen +10.6.
 
 ## How to play
 
@@ -19,7 +24,7 @@ On each turn, press one order for one of your two blue horses, or use the keys 1
 - **Venting** takes a turn and clears a horse's heat. It blows rivals within 2 lengths onto the verge, where nothing can hit them, but their next stride is 2 shorter.
 - **Jostling.** A horse that's landed on, or kicked onto another, drops back to the next free place. Horses in the gate or at home are safe from everything.
 
-Each tab keeps its own race, which outlasts a reload but not the tab. A spin is saved before it's shown, so reloading doesn't take it back, unless the browser refuses to store it.
+Each tab keeps its own race, which outlasts a reload but not the tab. A spin is saved before it's shown, so neither reloading nor Back takes it back. If the browser refuses to store it, the page says so and the race goes on, but a reload loses the turns that weren't stored.
 
 ## How the review works
 
@@ -29,13 +34,13 @@ The stewards search four turns ahead, over every choice and both results of ever
 - **Luck** is what each spin was worth, less what its odds promised.
 - **Unforeseen** is the remainder of the real margin: the worth of going first, and what lay beyond the search.
 
-So "best" means the best that this search found, and it plays for the margin rather than for the chance of winning. Even a move that's certain to win can be a mistake, if another would win by more. The Engine uses the same search, and so is always graded best.
+So "best" means the best that this search found, and it plays for the margin rather than for the chance of winning. Even a move that's certain to win can be a mistake, if another has a better expected margin, and that other move may risk the race. The Engine uses the same search, and so is always graded best.
 
 ## The rules that it keeps
 
 These are proved, for every call that returns. Each ends by saying where its proof stops, if that matters.
 
-- **Hiccups follow the odds, for both sides.** A move's percentage is exactly the share of the wheel's 20 slots that make it hiccup. A turn has one spin, which is one draw from all 20, and is added to the race as it falls. A stride goes nowhere just when it hiccups, so one at 0% always gains ground. That game.stet doesn't wind the race back afterward is only tested, and that the browser's random numbers are even is taken on trust.
+- **Hiccups follow the odds, for both sides.** A move's percentage is exactly the share of the wheel's 20 slots that make it hiccup. A turn has one spin, which is one draw from all 20, and is added to the race as it falls. A stride goes nowhere just when it hiccups, so one at 0% always gains ground. That the browser's random numbers are even is taken on trust.
 - **The rival never sees a result in advance.** A spin needs a finished decision, and the rival takes at most one turn each time that it's called on. The compiler checks that only the wheel draws random numbers, that nothing can stand in for them, and that the wheel is only spun to take a turn.
 - **The track follows How to play,** with the numbers that are given there: the strides, the odds, the heat, which orders are allowed, whom a hiccup kicks and how far, who is jostled and where to, whom a vent blows aside, and who wins. Nobody else's move touches a horse in the gate, at home or on the verge.
 - **Positions and pressure are whole numbers,** by their types, and no two horses share a place on the rail.
@@ -45,7 +50,7 @@ These are proved, for every call that returns. Each ends by saying where its pro
 - **No choice can earn luck.** Over the 20 slots, a move's luck averages to within 0.05 lengths of zero. A move with no risk has none.
 - **The chart and the account agree.** Each of the chart's points is the sum of the turns so far, and the account's two totals are the sums of them all. Each gain goes to the right side and the right line, and the margin is the real one. Unforeseen is whatever is left, so no proof says that it's small.
 - **The headline never contradicts the account,** about who won or which way judgment and luck went. Each highlight is your own strongest turn of its kind, and is left out only if you had none.
-- **A saved race comes back as it was,** with the same moves and spins, and a turn is saved before it's shown. Writing it to the browser's storage as JSON, and reading it back, are only tested.
+- **A saved race comes back as it was,** with the same moves and spins. A turn is saved before it's shown, by adding it to the tab's race, which keeps its rival and every earlier turn. Writing to the browser's storage, reading it back, and that only New race starts over are just tested.
 
 These are only tested:
 
@@ -53,6 +58,7 @@ These are only tested:
 - How Mad Jack and Miss Pym choose.
 - That a review is of the race that was just run. Tests check that after every event.
 - All that the page shows: the odds on the buttons and the wheel, the horses' places, the commentary, the headline and the summary, the chart's lines, the account with its counts, each turn's options, and the table. Page tests read these back, for a race that's won and in part for one that's lost. They also count each side's hiccups over 100 turns, and cover reloads, second tabs, damaged saves and interrupted turns.
+- That a page which Back revives shows the tab's race as it is now. A test tab can't revive one, so test/back.py does it in Chromium.
 
 Nothing tests how the sounds sound, or the page doing its own searches when the browser won't start a worker. A saved race is checked against the rules as it's loaded, but someone who edits it can choose their own spins.
 

@@ -20,7 +20,8 @@ class QuietFiles(http.server.SimpleHTTPRequestHandler):
 
 
 class Tab:
-    def __init__(self, browser):
+    def __init__(self, browser, origin):
+        self.origin = origin
         self.browser, self.unread, self.sent, self.session = browser, b"", 0, {}
         target = self.send("Target.createTarget", url="about:blank")
         self.session = self.send("Target.attachToTarget", flatten=True, **target)
@@ -63,7 +64,7 @@ class Tab:
         self.wait_for(f"document.querySelector('{selector}').click(), true")
 
     def visit(self, path):
-        address = os.environ["URL"].rstrip("/") + path
+        address = self.origin + path
         self.send("Page.navigate", url=address)
         self.wait_for(f"location.href == '{address}' && document.readyState == 'complete'")
 
@@ -75,7 +76,7 @@ def open_tab():
     assert program, "this needs Chromium, on PATH or in CHROME_PATH"
 
     files = functools.partial(QuietFiles, directory=os.environ["SITE"])
-    server = http.server.ThreadingHTTPServer(("127.0.0.1", int(os.environ["PORT"])), files)
+    server = http.server.ThreadingHTTPServer(("127.0.0.1", 0), files)
     threading.Thread(target=server.serve_forever, daemon=True).start()
 
     with tempfile.TemporaryDirectory(ignore_cleanup_errors=True) as profile:
@@ -86,7 +87,7 @@ def open_tab():
              "--disable-features=BackForwardCacheMemoryControls"],
             stdin=subprocess.PIPE, stdout=subprocess.PIPE, bufsize=0)
         try:
-            yield Tab(browser)
+            yield Tab(browser, f"http://127.0.0.1:{server.server_port}")
         finally:
             browser.terminate()
             browser.wait()

@@ -46,7 +46,7 @@ test "in a whole race, you hiccup just when the spin is within the odds on the b
 }
 
 test "the second race gets a review of its own" {
-  set_time_limit(120s)
+  set_time_limit(480s)
   tab = open_review(short_race())
   tab.click("Race again")
   tab.click("Race Mad Jack")

@@ -16,6 +16,12 @@ pub fn with_horse(field: Field, runner: Runner, horse: Horse) -> Field {
   Field { ..field, horses }
 }
 
+// The same field with the two stables' horses exchanged, and the other side to move.
+pub fn swapped(field: Field) -> Field {
+  [kettle, piston, cinder, rivet] = field.horses
+  Field { horses: [cinder, rivet, kettle, piston], to_move: field.to_move.other() }
+}
+
 pub fn places(field: Field) -> List<Int> { field.horses.map(horse => horse.at) }
 
 pub fn stride(runner: Runner, pressure: Pressure) -> Move {

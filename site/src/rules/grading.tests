@@ -1,5 +1,6 @@
-import ./field { field_at, stride, vent, with_horse }
+import ./field { Field, field_at, stride, vent, with_horse }
 import ./horse { Horse }
+import ./move { Move }
 import ./turn { decide }
 
 expect [0, 1, 5, 6, 14, 15].map(grade_for)
@@ -31,4 +32,48 @@ test "grades go by the margin, so a certain win can be a mistake" {
   field = with_horse(hot, :rivet, Horse { at: 13, is_aside: true })
   assessment = assess(decide(field, vent(:piston)))
   expect assessment.chosen.expected() > 0 and assessment.grade() == :mistake
+}
+
+// Rivet can't get home in one stride, so Piston can vent and then trot home at no risk.
+pub fn vent_and_trot_home() -> Field {
+  hot = with_horse(field_at(20, 0, 20, 0), :piston, Horse { at: 18, heat: 3 })
+  with_horse(hot, :rivet, Horse { at: 13, is_aside: true })
+}
+
+// Piston can trot home now, but a hiccup would kick the boiling Rivet further back.
+pub fn trot_home_or_kick() -> Field {
+  with_horse(field_at(20, 19, 20, 0), :rivet, Horse { at: 18, heat: 10 })
+}
+
+// A move's expected margin, its cost and its grade.
+fn marks(field: Field, move: Move) -> (Tenths, Tenths, Grade) {
+  assessment = assess(decide(field, move))
+  (assessment.chosen.expected(), assessment.cost(), assessment.grade())
+}
+
+test "a vent that makes the win sure is best, though a gamble has a better margin" {
+  field = vent_and_trot_home()
+  expect marks(field, vent(:piston)) == (40, 0, :best)
+  expect marks(field, stride(:piston, 1)) == (64, 1, :sound)
+  expect assess(decide(field, vent(:piston))).options[..2].map(option => option.move)
+    == [vent(:piston), stride(:piston, 1)]
+}
+
+test "passing up a trot home costs 0.1 lengths, for an equal margin or a better one" {
+  expect [1, 2, 3, 4].map(pressure => marks(trot_home_or_kick(), stride(:piston, pressure)))
+    == [(20, 0, :best), (20, 1, :sound), (21, 1, :sound), (24, 1, :sound)]
+}
+
+test "a vent is still a mistake if the rival could get home first" {
+  field = with_horse(field_at(20, 0, 20, 14), :piston, Horse { at: 18, heat: 3 })
+  expect marks(field, stride(:piston, 1)) == (54, 0, :best)
+  expect marks(field, vent(:piston)) == (0, 54, :mistake)
+}
+
+test "two sure wins are both best, and other moves cost what they fall short by" {
+  field = field_at(18, 19, 20, 10)
+  expect marks(field, stride(:kettle, 1)) == (55, 0, :best)
+  expect marks(field, stride(:piston, 1)) == (55, 0, :best)
+  expect marks(field, stride(:kettle, 3)) == (48, 7, :doubtful)
+  expect marks(field, stride(:piston, 4)) == (36, 19, :mistake)
 }

@@ -1,5 +1,6 @@
 import random
-import ./field { field_at, stride, vent, with_horse }
+import ./field { field_at, stride, swapped, vent, with_horse }
+import ./grading { trot_home_or_kick, vent_and_trot_home }
 import ./horse { Horse }
 import ./move { Side }
 import ./turn { Turn }
@@ -43,4 +44,9 @@ test "Miss Pym thinks about your reply, and no further" (field: Field) {
   decision = Rival.pym.decide(field) else return
   chosen = search.prospect(field, decision.move, 2)
   expect search.prospects(field, 2).all(other => other.expected() <= chosen.expected())
+}
+
+test "The Engine takes a sure win over a gamble with a better margin" {
+  expect Rival.engine.decide(swapped(vent_and_trot_home()))?.move == some(vent(:rivet))
+  expect Rival.engine.decide(swapped(trot_home_or_kick()))?.move == some(stride(:rivet, 1))
 }

@@ -1,6 +1,8 @@
 // How the stewards judge one turn. A Decision has no spin in it, so a grade can't depend on one.
 import ./horse { slot_count }
+import ./move { Move }
 import ./search { Prospect, Tenths }
+import ./sure_win { is_sure_win }
 import ./turn { Decision, Turn }
 
 const stewards_depth = 4
@@ -67,6 +69,17 @@ pub fn Assessment.grade(self) -> Grade {
   claim (result == :mistake) == (@cost() >= 15)
 
   grade_for(@cost())
+}
+
+// Whatever the margins are, a sure win is never marked down, and passing them all up always is.
+pub proof fn a_sure_win_comes_first(decision: Decision, other: Move) {
+  claim if assess(decision) returns assessment {
+    if is_sure_win(decision.field, decision.move) {
+      assessment.grade() == :best and assessment.cost() == 0
+    } else if is_sure_win(decision.field, other) {
+      assessment.grade() != :best and assessment.cost() >= 1
+    }
+  }
 }
 
 // The ground that the spin gave the mover, compared with what the odds promised.

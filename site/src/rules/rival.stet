@@ -5,6 +5,7 @@ import ./grading { assess }
 import ./horse { max_heat }
 import ./move { Move, max_pressure }
 import ./search
+import ./sure_win { is_sure_win }
 import ./turn { Decision }
 
 pub table Rival | label: Str   | manner: Str {
@@ -34,6 +35,11 @@ pub proof fn the_engine_is_always_graded_best(field: Field) {
   claim if Rival.engine.decide(field) returns some(decision) {
     if assess(decision) returns assessment { assessment.grade() == :best }
   }
+}
+
+pub proof fn the_engine_never_passes_up_a_sure_win(field: Field, sure: Move) {
+  require is_sure_win(field, sure)
+  claim if Rival.engine.decide(field) returns some(decision) { is_sure_win(field, decision.move) }
 }
 
 fn best_move(field: Field, depth: search.Depth) -> Move? {

@@ -11,7 +11,6 @@ It's a web page of HTML and SVG, written in Stet. Stet's pages are experimental,
 
 ## Open questions for the owner
 
-- **Should a sure win always be graded best?** Grades go by the expected margin. So with your last horse at 19 and a boiling rival at 18, trotting home at 0% is graded below a 25% gamble, whose hiccup would kick the rival further back but could lose you the race. The Engine takes such gambles. It came up in 21 of 1,500 simulated races, and cost at most 0.4 lengths in those, though it can reach 0.7. Ranking by the chance of winning first would end it, but judgment could then no longer be charted in lengths alone.
 - **Should the headline say when the stewards can't explain a race?** It weighs judgment against luck, and ignores Unforeseen. That was the largest of the three in 43 of those races, and reached 11.7 lengths. One was headed "Won in spite of the wheel", with judgment +1.3, luck −7.9 and Unforeseen +10.6.
 
 ## How to play
@@ -34,7 +33,9 @@ The stewards search four turns ahead, over every choice and both results of ever
 - **Luck** is what each spin was worth, less what its odds promised.
 - **Unforeseen** is the remainder of the real margin: the worth of going first, and what lay beyond the search.
 
-So "best" means the best that this search found, and it plays for the margin rather than for the chance of winning. Even a move that's certain to win can be a mistake, if another has a better expected margin, and that other move may risk the race. The Engine uses the same search, and so is always graded best.
+A move is a **sure win** if its rider can win within those four turns, counting that one, however the wheel falls and whatever the other side does. For either rider, every sure win is best and costs nothing. Any other move on that turn costs what its expected margin falls short of the highest among the sure wins, but at least 0.1 lengths.
+
+On other turns, "best" means the best expected margin that the search found, rather than the best chance of winning. A certain win that's further off isn't recognized, and so can still be marked down. The Engine uses the same search, and plays a sure win with the highest expected margin if it has one, so it's always graded best.
 
 ## The rules that it keeps
 
@@ -45,8 +46,9 @@ These are proved, for every call that returns. Each ends by saying where its pro
 - **The track follows How to play,** with the numbers that are given there: the strides, the odds, the heat, which orders are allowed, whom a hiccup kicks and how far, who is jostled and where to, whom a vent blows aside, and who wins. Nobody else's move touches a horse in the gate, at home or on the verge.
 - **Positions and pressure are whole numbers,** by their types, and no two horses share a place on the rail.
 - **More pressure is a longer stride and worse odds.** Less heat is better odds, and a vent leaves none.
-- **An unlucky spin never makes a mistake.** The same decision gets the same grade, cost and judgment whichever slot comes up. Every allowed move is weighed, by a search that's asked to go four turns deep. A choice costs what it falls short of the best by, is graded best just when that's nothing, and otherwise by the limits above. The search's own figures are only tested.
-- **The Engine's choice is always graded best,** and every rival has a move until the race is over. That the page plays the choice of the rival that you picked is only tested.
+- **An unlucky spin never makes a mistake.** The same decision gets the same grade, cost and judgment whichever slot comes up. Every allowed move is weighed, by a search that's asked to go four turns deep. A choice costs what's given above, is graded best just when that's nothing, and otherwise by the limits above. The search's expected margins are only tested.
+- **A sure win is always graded best, and passing them all up never is.** The stewards find just the moves that are sure wins, over every slot and every reply, and rank them first, with each group in order of expected margin.
+- **The Engine's choice is always graded best,** and it never passes up a sure win, but plays one with the highest expected margin. Every rival has a move until the race is over. That the page plays the choice of the rival that you picked is only tested.
 - **No choice can earn luck.** Over the 20 slots, a move's luck averages to within 0.05 lengths of zero. A move with no risk has none.
 - **The chart and the account agree.** Each of the chart's points is the sum of the turns so far, and the account's two totals are the sums of them all. Each gain goes to the right side and the right line, and the margin is the real one. Unforeseen is whatever is left, so no proof says that it's small.
 - **The headline never contradicts the account,** about who won or which way judgment and luck went. Each highlight is your own strongest turn of its kind, and is left out only if you had none.

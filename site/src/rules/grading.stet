@@ -7,6 +7,9 @@ import ./turn { Decision, Turn }
 
 const stewards_depth = 4
 
+// Passing up a sure win is never free, even for a better margin.
+const least_cost_of_passing_up = 1
+
 pub table Grade | label: Str {
   best          | "Best"
   sound         | "Sound"
@@ -28,25 +31,38 @@ pub fn grade_for(cost: Tenths) -> Grade {
 
 pub type Assessment {
   pub readonly decision: Decision,
-  // Every move that was allowed, with the best first.
+  // Every move that was allowed, with the sure wins first, and each group by expected margin.
   pub readonly options: List<Prospect>,
   pub readonly chosen: Prospect,
 }
   claim @options.has(@chosen)
     and @chosen.move == @decision.move
     and @chosen.risk == @decision.risk()
-  claim every option in @options { option.expected() <= @options[0].expected() }
+  claim every later in 0..@options.size {
+    every earlier in 0..later { may_precede(@options[earlier], @options[later]) }
+  }
+
+spec fn may_precede(one: Prospect, other: Prospect) -> Bool {
+  if one.is_sure_win == other.is_sure_win {
+    one.expected() >= other.expected()
+  } else {
+    one.is_sure_win
+  }
+}
 
 pub fn assess(decision: Decision) -> Assessment {
   claim never uses Random
   claim result.decision == decision
   claim every move in decision.field.moves() { result.options.any(option => option.move == move) }
+  claim every option in result.options {
+    option.is_sure_win == is_sure_win(decision.field, option.move)
+  }
 
   // The figures are those of a search four turns deep, from the field as it was before the spin.
   claim is_permutation(result.options, search.prospects(decision.field, 4))
 
   var options = search.prospects(decision.field, stewards_depth)
-  options.sort_by(option => -option.expected())
+  options.sort_by(option => (not option.is_sure_win, -option.expected()))
   chosen = options.first_where(option => option.move == decision.move)
     else panic("a decision's move is allowed")
   Assessment { decision, options, chosen }
@@ -54,17 +70,38 @@ pub fn assess(decision: Decision) -> Assessment {
 
 pub fn Assessment.best(self) -> Prospect { @options[0] }
 
+spec fn has_sure_win(assessment: Assessment) -> Bool {
+  assessment.options.any(option => option.is_sure_win)
+}
+
 // The ground that the choice gave away, compared with the best one.
 pub fn Assessment.cost(self) -> Tenths {
+  spec worth = @chosen.expected() + result
   claim result >= 0
-  claim every option in @options { option.expected() <= @chosen.expected() + result }
-  claim any option in @options { option.expected() == @chosen.expected() + result }
+  claim if @chosen.is_sure_win {
+    result == 0
+  } else if has_sure_win(self) {
+    result >= 1
+      and @options.all(option => not option.is_sure_win or option.expected() <= worth)
+      and (result == 1 or @options.any(option => option.is_sure_win and option.expected() == worth))
+  } else {
+    @options.all(option => option.expected() <= worth)
+      and @options.any(option => option.expected() == worth)
+  }
 
-  @best().expected() - @chosen.expected()
+  if @chosen.is_sure_win { return 0 }
+  shortfall = @best().expected() - @chosen.expected()
+  if @best().is_sure_win { max(shortfall, least_cost_of_passing_up) } else { shortfall }
 }
 
 pub fn Assessment.grade(self) -> Grade {
-  claim (result == :best) == @options.all(option => option.expected() <= @chosen.expected())
+  claim (result == :best)
+    == if has_sure_win(self) {
+      @chosen.is_sure_win
+    } else {
+      @options.all(option => option.expected() <= @chosen.expected())
+    }
+
   claim (result == :sound) == (0 < @cost() <= 5)
   claim (result == :mistake) == (@cost() >= 15)
 

@@ -26,14 +26,6 @@ test "in these finishes, with Cinder far back, a safe trot home is graded best o
   expect assess(decide(field, stride(:piston, 1))).grade() is :best | :sound
 }
 
-test "grades go by the margin, so a certain win can be a mistake" {
-  // Rivet can't get home in one stride, so Piston can vent and then trot home at no risk.
-  hot = with_horse(field_at(20, 0, 20, 0), :piston, Horse { at: 18, heat: 3 })
-  field = with_horse(hot, :rivet, Horse { at: 13, is_aside: true })
-  assessment = assess(decide(field, vent(:piston)))
-  expect assessment.chosen.expected() > 0 and assessment.grade() == :mistake
-}
-
 // Rivet can't get home in one stride, so Piston can vent and then trot home at no risk.
 pub fn vent_and_trot_home() -> Field {
   hot = with_horse(field_at(20, 0, 20, 0), :piston, Horse { at: 18, heat: 3 })
@@ -76,4 +68,29 @@ test "two sure wins are both best, and other moves cost what they fall short by"
   expect marks(field, stride(:piston, 1)) == (55, 0, :best)
   expect marks(field, stride(:kettle, 3)) == (48, 7, :doubtful)
   expect marks(field, stride(:piston, 4)) == (36, 19, :mistake)
+}
+
+fn sure_wins(field: Field) -> List<Move> {
+  assess(decide(field, field.moves()[0])).options
+    .filter(option => option.is_sure_win)
+    .map(option => option.move)
+}
+
+test "a sure win has to outlast every spin and every reply" {
+  expect sure_wins(vent_and_trot_home()) == [vent(:piston)]
+  expect sure_wins(trot_home_or_kick()) == [stride(:piston, 1)]
+  expect sure_wins(field_at(18, 19, 20, 10)) == [stride(:kettle, 1), stride(:piston, 1)]
+
+  // Rivet could get home first.
+  expect sure_wins(with_horse(vent_and_trot_home(), :rivet, Horse { at: 14 })).is_empty()
+
+  // Rivet could blow Kettle aside, from where a trot gets home from 19 but not from 18.
+  steaming = Horse { at: 16, heat: 1 }
+  expect sure_wins(with_horse(field_at(18, 19, 0, 0), :rivet, steaming)) == [stride(:kettle, 1)]
+}
+
+test "a certain win that's five turns off isn't recognized" {
+  // The rival is too far back to interfere while Kettle vents and both horses trot home.
+  field = with_horse(field_at(0, 19, 1, 0), :kettle, Horse { at: 18, heat: 3 })
+  expect sure_wins(field).is_empty() and marks(field, vent(:kettle)).2 == :mistake
 }

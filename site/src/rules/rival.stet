@@ -4,7 +4,7 @@ import ./field { Field }
 import ./grading { assess }
 import ./horse { max_heat }
 import ./move { Move, max_pressure }
-import ./search
+import ./search { prospects }
 import ./sure_win { is_sure_win }
 import ./turn { Decision }
 
@@ -24,8 +24,8 @@ pub fn Rival.decide(self, field: Field) -> Decision? {
 
   best = match self {
     :jack => flat_out(field)
-    :pym => best_move(field, 2)
-    :engine => best_move(field, 4)
+    :pym => prospects(field, 2).max_by(prospect => prospect.expected())?.move
+    :engine => prospects(field, 4).max_by(prospect => prospect.merit())?.move
   }
 
   Decision.of(field, try best)
@@ -40,10 +40,15 @@ pub proof fn the_engine_is_always_graded_best(field: Field) {
 pub proof fn the_engine_never_passes_up_a_sure_win(field: Field, sure: Move) {
   require is_sure_win(field, sure)
   claim if Rival.engine.decide(field) returns some(decision) { is_sure_win(field, decision.move) }
-}
 
-fn best_move(field: Field, depth: search.Depth) -> Move? {
-  search.prospects(field, depth).max_by(prospect => prospect.expected())?.move
+  // Of the sure wins, it plays one with the highest expected margin.
+  claim if Rival.engine.decide(field) returns some(decision) {
+    if assess(decision) returns assessment {
+      every option in assessment.options {
+        if option.is_sure_win { option.expected() <= assessment.chosen.expected() }
+      }
+    }
+  }
 }
 
 fn flat_out(field: Field) -> Move? {

@@ -50,3 +50,9 @@ test "The Engine takes a sure win over a gamble with a better margin" {
   expect Rival.engine.decide(swapped(vent_and_trot_home()))?.move == some(vent(:rivet))
   expect Rival.engine.decide(swapped(trot_home_or_kick()))?.move == some(stride(:rivet, 1))
 }
+
+test "Mad Jack and Miss Pym gamble even when they have a sure win" {
+  field = swapped(vent_and_trot_home())
+  expect Rival.jack.decide(field)?.move == some(stride(:rivet, 4))
+  expect Rival.pym.decide(field)?.move == some(stride(:rivet, 1))
+}

@@ -5,6 +5,7 @@ import ./field { Field }
 import ./horse { Risk, average }
 import ./move { Move }
 import ./rounding { divide_rounded }
+import ./sure_win { wins_for_sure }
 
 // Ground, in tenths of a length.
 pub type Tenths = Int
@@ -13,15 +14,24 @@ pub type Tenths = Int
 pub type Depth = Int where it >= 1
 
 // The winning margins that a move's maker can expect, if it goes cleanly and if it hiccups.
-pub data Prospect { move: Move, risk: Risk, clean: Tenths, hiccup: Tenths }
+pub data Prospect { move: Move, risk: Risk, clean: Tenths, hiccup: Tenths, is_sure_win: Bool }
 
 pub fn Prospect.expected(self) -> Tenths { average(@risk, @clean, @hiccup) }
+
+// A sure win is better than any other move, whatever their margins.
+pub fn Prospect.merit(self) -> (Bool, Tenths) { (@is_sure_win, @expected()) }
 
 pub fn prospect(field: Field, move: Move, depth: Depth) -> Prospect {
   claim result.move == move and result.risk == field.risk(move)
 
   (clean, hiccup) = outcomes(field, move, depth)
-  Prospect { move, risk: field.risk(move), clean: in_tenths(clean), hiccup: in_tenths(hiccup) }
+  Prospect {
+    move,
+    risk: field.risk(move),
+    clean: in_tenths(clean),
+    hiccup: in_tenths(hiccup),
+    is_sure_win: wins_for_sure(field, move, depth),
+  }
 }
 
 // A prospect for each move that's allowed.

@@ -31,9 +31,9 @@ The stewards search four turns ahead, over every choice and both results of ever
 
 - **Judgment** is what the rival's choices gave away, less what yours did. A choice gives away whatever it falls short of the best one by. Up to 0.5 lengths is sound, and 1.5 or more is a mistake.
 - **Luck** is what each spin was worth, less what its odds promised.
-- **Unforeseen** is the remainder of the real margin: the worth of going first, and what lay beyond the search.
+- **Unforeseen** is the remainder of the real margin: the worth of going first, what lay beyond the search, and any gap that a sure win opens between a move's cost and its margin.
 
-A move is a **sure win** if its rider can win within those four turns, counting that one, however the wheel falls and whatever the other side does. For either rider, every sure win is best and costs nothing. Any other move on that turn costs what its expected margin falls short of the highest among the sure wins, but at least 0.1 lengths.
+A move is a **sure win** if its rider can win within those four turns, counting that one, however the wheel falls and whatever the other side does. For either rider, every sure win is best and costs nothing. Any other move on that turn costs what its expected margin falls short of the highest among the sure wins, but at least 0.1 lengths. The options list the sure wins first, marked "sure win", and if the rider passed them up, the finding names the first.
 
 On other turns, "best" means the best expected margin that the search found, rather than the best chance of winning. A certain win that's further off isn't recognized, and so can still be marked down. The Engine uses the same search, and plays a sure win with the highest expected margin if it has one, so it's always graded best.
 

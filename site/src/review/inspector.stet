@@ -69,7 +69,9 @@ pub view GradeBadge(grade: Grade) {
 
 fn judgment_words(assessment: Assessment) -> Text {
   if assessment.grade() == :best { return "The stewards found nothing better." }
-  "{words.move_name(assessment.best().move)} was worth {plain(assessment.cost())} lengths more."
+  best = words.move_name(assessment.best().move)
+  if assessment.best().is_sure_win { return "{best} was a sure win." }
+  "{best} was worth {plain(assessment.cost())} lengths more."
 }
 
 fn luck_words(note: Note, rival: Str) -> Text {

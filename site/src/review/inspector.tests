@@ -1,9 +1,9 @@
 import test_tabs { css }
 import ./review_screen { open_review, short_race, tenths }
 import ../helpers { clean, red }
-import ../rules/field { stride }
+import ../rules/field { stride, vent }
 import ../rules/highlight { Highlight }
-import ../saved { SavedRace }
+import ../saved { SavedRace, SavedTurn }
 
 with test_tabs
 
@@ -77,6 +77,7 @@ test "every turn is shown with its own options, figures, spin and luck" {
     expect tab.texts(css(".options .odds")) == options.map(option => "{5 * option.risk}%")
     expect tab.texts(css(".options b")).map(text => tenths(text))
       == options.map(option => option.expected())
+    expect tab.count(css(".sure-win")) == options.count(option => option.is_sure_win)
     expect tab.texts(css(".choice .grade")) == [note.grade().label]
     expect tab.texts(css(".dial .percent")) == ["{odds}%"] and rows[5][i] == "{odds}%"
     if odds == 0 {
@@ -101,4 +102,40 @@ test "each highlight opens the turn that it names, and gives that turn's figures
     == "Turn {at + 1}: gave away {plain(notes[at].cost())}, and the wheel paid {plain(notes[at].luck())}"
   tab.click(css(".highlights button:last-child"))
   expect tab.texts(css("#inspector h3"))[0].starts_with("Turn {at + 1}: You")
+}
+
+// After these 20 turns, Piston has a sure win by venting.
+fn race_to_a_sure_win() -> List<SavedTurn> {
+  [
+    (clean(stride(:kettle, 4)), clean(stride(:rivet, 3))),
+    (clean(stride(:kettle, 4)), clean(stride(:rivet, 2))),
+    (clean(stride(:kettle, 4)), clean(stride(:rivet, 2))),
+    (clean(stride(:kettle, 1)), clean(vent(:rivet))),
+    (clean(stride(:piston, 3)), clean(stride(:cinder, 1))),
+    (clean(stride(:piston, 3)), clean(stride(:cinder, 1))),
+    (clean(stride(:piston, 3)), clean(stride(:cinder, 1))),
+    (clean(vent(:piston)), clean(stride(:cinder, 1))),
+    (red(stride(:piston, 2)), clean(stride(:cinder, 2))),
+    (clean(stride(:piston, 1)), clean(stride(:cinder, 4))),
+  ].flat_map(((yours, theirs)) => [yours, theirs])
+}
+
+test "a sure win is marked and listed first, and is named if it was passed up, hiccup or not" {
+  set_time_limit(120s)
+  (reply, trot) = (clean(stride(:rivet, 1)), stride(:piston, 1))
+  (ending, finding, judgment): (List<SavedTurn>, Str, Str) = each(
+    ([clean(vent(:piston)), reply, clean(trot)], "Best The stewards found nothing better.", "0.0"),
+    ([clean(trot)], "Sound Piston, vent was a sure win.", "−0.1"),
+    ([red(trot), reply, clean(trot)], "Sound Piston, vent was a sure win.", "−0.1"),
+  )
+  tab = open_review(race_to_a_sure_win() + ending)
+  tab.type(slider(), "20")
+  expect tab.name_of(css(".inspector > svg"))
+    == "Kettle is home. Piston is at 18. Cinder is home. Rivet is on the verge at 13."
+  expect tab.texts(css(".options li"))[..2]
+    == ["Piston, vent 0% sure win +4.0", "Piston, pressure 1 15% +6.4"]
+  expect tab.count(css(".sure-win")) == 1 and tab.texts(css(".choice")) == [finding]
+  expect tab.screen().contains("A certain win that’s further off isn’t recognized.")
+  tab.scroll_by(css("table"), 0.0, 2000.0)
+  expect tab.texts(css("tr[aria-rowindex='22'] td:nth-child(7)")) == [judgment]
 }

@@ -7,6 +7,7 @@ li { display: grid; grid-template-columns: 9.2rem 2.4rem 1fr 3rem; align-items: 
 .chosen .name::after { content: " ◂" / ", chosen"; color: var(--brass) }
 .odds { color: var(--faint); text-align: right }
 b { text-align: right }
+.sure-win { color: #8fdc9a; font-weight: 700; text-align: center; white-space: nowrap }
 
 i { display: inline-block; width: 7px; height: 7px; border-radius: 50% }
 .hiccup { background: #ff6a57 }

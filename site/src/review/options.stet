@@ -27,7 +27,11 @@ pub view Options(assessment: Assessment) {
       <li class.chosen={option.move == assessment.chosen.move}>
         <span class="name">{words.move_name(option.move)}</span>
         <span class="odds">"{percent(option.risk)}%"</span>
-        <Spread option={option} low={@low} high={@high}/>
+        if option.is_sure_win {
+          <span class="sure-win">"sure win"</span>
+        } else {
+          <Spread option={option} low={@low} high={@high}/>
+        }
         <b>{signed(option.expected())}</b>
       </li>
     }

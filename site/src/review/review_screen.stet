@@ -60,7 +60,10 @@ view Review(notes: List<Note>, on.race_again) {
       />
     </section>
     <p class="method whole">
-      "The stewards search four turns ahead, and weigh every spin at its odds. A choice costs whatever it falls short of the best one by, and is graded before the wheel is looked at. Luck is the gap between what the odds promised and what the wheel gave. What lay beyond the search is unforeseen."
+      "The stewards search four turns ahead, and weigh every spin at its odds. A choice costs whatever it falls short of the best one by, and is graded before the wheel is looked at. Luck is the gap between what the odds promised and what the wheel gave. Unforeseen is the remainder, such as what lay beyond the search."
+    </p>
+    <p class="method whole">
+      "A move is a sure win if its rider can win within those four turns, counting that one, however the wheel falls and whatever the other side does. Every sure win is best, and costs nothing. Any other move on that turn costs what its expected margin falls short of the highest among them, but at least 0.1 lengths, and is graded by that as usual. The Engine always takes that highest sure win. A certain win that’s further off isn’t recognized."
     </p>
   </div>
 }

@@ -33,3 +33,21 @@ test "the summary says which way judgment and luck each went" {
   expect summary(account(10, 0, 3))
     == "You broke even through judgment, and gained 0.3 lengths through luck."
 }
+
+test "a race that was decided by what the stewards didn't foresee says so" {
+  won = account(40, 13, -79)
+  expect headline(won) == "The stewards are baffled"
+  expect summary(won)
+    == "You gained 1.3 lengths through judgment, and lost 7.9 lengths through luck. You gained 10.6 lengths that they did not foresee."
+
+  lost = account(-50, -19, -1)
+  expect headline(lost) == "The stewards are baffled"
+  expect summary(lost)
+    == "You lost 1.9 lengths through judgment, and lost 0.1 lengths through luck. You lost 3.0 lengths that they did not foresee."
+}
+
+test "they aren't baffled if Unforeseen only ties with judgment" {
+  tied = account(40, 20, 0)
+  expect headline(tied) == "Won on merit"
+  expect summary(tied) == "You gained 2.0 lengths through judgment, and broke even through luck."
+}

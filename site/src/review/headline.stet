@@ -5,12 +5,20 @@ import ../rules/review { Ledger }
 import ../rules/search { Tenths }
 import ../rules/verdict { Cause, verdict }
 
+// Whether Unforeseen did more for the winner than judgment did, and more than luck did.
+spec fn is_mostly_unforeseen(ledger: Ledger) -> Bool {
+  (judgment, luck) = (ledger.judgment(), ledger.luck())
+  rest = ledger.margin - judgment - luck
+  if ledger.margin > 0 { rest > max(judgment, luck) } else { rest < min(judgment, luck) }
+}
+
 pub fn headline(ledger: Ledger) -> Str {
   spec margin = ledger.margin
   spec judgment = ledger.judgment()
   spec luck = ledger.luck()
 
   // No headline says anything that the account below it contradicts.
+  claim (result == "The stewards are baffled") == is_mostly_unforeseen(ledger)
   claim match result {
     "Won in spite of the wheel" => margin > 0 and luck < 0 < judgment
     "Won on merit" => margin > 0 and judgment > 0 and judgment >= luck >= 0

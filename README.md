@@ -9,10 +9,6 @@ It's a web page of HTML and SVG, written in Stet. Stet's pages are experimental,
     stet prove          # proves the claims
     stet release        # writes the site to site/dist
 
-## Open questions for the owner
-
-- **Should the headline say when the stewards can't explain a race?** It weighs judgment against luck, and ignores Unforeseen. That was the largest of the three in 43 of those races, and reached 11.7 lengths. One was headed "Won in spite of the wheel", with judgment +1.3, luck −7.9 and Unforeseen +10.6.
-
 ## How to play
 
 On each turn, press one order for one of your two blue horses, or use the keys 1 to 5 and Q to T. Point at an order to see it chalked on the track. The first stable to get both horses round the 20 lengths wins. You go first, and New race offers three rivals.
@@ -32,6 +28,8 @@ The stewards search four turns ahead, over every choice and both results of ever
 - **Judgment** is what the rival's choices gave away, less what yours did. A choice gives away whatever it falls short of the best one by. Up to 0.5 lengths is sound, and 1.5 or more is a mistake.
 - **Luck** is what each spin was worth, less what its odds promised.
 - **Unforeseen** is the remainder of the real margin: the worth of going first, what lay beyond the search, and any gap that a sure win opens between a move's cost and its margin.
+
+The headline credits whichever of the three did most for the winner. If Unforeseen is strictly greater than each of the others, it's "The stewards are baffled", and the summary adds what you gained or lost by it.
 
 A move is a **sure win** if its rider can win within those four turns, counting that one, however the wheel falls and whatever the other side does. For either rider, every sure win is best and costs nothing. Any other move on that turn costs what its expected margin falls short of the highest among the sure wins, but at least 0.1 lengths. The options list the sure wins first, marked "sure win", and if the rider passed them up, the finding names the first.
 

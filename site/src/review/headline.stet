@@ -13,6 +13,9 @@ spec fn is_mostly_unforeseen(ledger: Ledger) -> Bool {
 }
 
 pub fn headline(ledger: Ledger) -> Str {
+  // A race can't end in a tie, as `the_first_side_home_wins` proves.
+  require ledger.margin != 0
+
   spec margin = ledger.margin
   spec judgment = ledger.judgment()
   spec luck = ledger.luck()
@@ -28,11 +31,8 @@ pub fn headline(ledger: Ledger) -> Str {
     "Outridden" => margin <= 0 and judgment < 0 and judgment <= luck <= 0
     "Robbed by the wheel" => margin <= 0 and luck < 0 < judgment
     "Mostly bad luck" => margin <= 0 and luck < judgment <= 0
-    "Too close to explain" => if margin > 0 {
-      max(judgment, luck) <= 0
-    } else {
-      min(judgment, luck) >= 0
-    }
+    "The stewards are baffled" =>
+      (margin > 0) == (ledger.unforeseen() > 0) and ledger.unforeseen() != 0
     else => false
   }
 
@@ -41,19 +41,22 @@ pub fn headline(ledger: Ledger) -> Str {
 }
 
 table title(winner: Side, cause: Cause, was_opposed: Bool) -> Str {
-  :you   | :judgment | true  => "Won in spite of the wheel"
-  :you   | :judgment | false => "Won on merit"
-  :you   | :luck     | true  => "The wheel won it for you"
-  :you   | :luck     | false => "More lucky than clever"
-  :rival | :judgment | true  => "Lucky, but outridden"
-  :rival | :judgment | false => "Outridden"
-  :rival | :luck     | true  => "Robbed by the wheel"
-  :rival | :luck     | false => "Mostly bad luck"
-  _      | :neither  | _     => "Too close to explain"
+  :you   | :judgment   | true  => "Won in spite of the wheel"
+  :you   | :judgment   | false => "Won on merit"
+  :you   | :luck       | true  => "The wheel won it for you"
+  :you   | :luck       | false => "More lucky than clever"
+  :rival | :judgment   | true  => "Lucky, but outridden"
+  :rival | :judgment   | false => "Outridden"
+  :rival | :luck       | true  => "Robbed by the wheel"
+  :rival | :luck       | false => "Mostly bad luck"
+  _      | :unforeseen | _     => "The stewards are baffled"
 }
 
 pub fn summary(ledger: Ledger) -> Text {
-  "You {change(ledger.judgment())} through judgment, and {change(ledger.luck())} through luck."
+  explained =
+    "You {change(ledger.judgment())} through judgment, and {change(ledger.luck())} through luck."
+  if verdict(ledger).cause != :unforeseen { return explained }
+  "{explained} You {change(ledger.unforeseen())} that they did not foresee."
 }
 
 fn change(tenths: Tenths) -> Text {

@@ -18,20 +18,23 @@ test headline_for {
   50, 25, 25    => "Won on merit"
   50, -40, 90   => "The wheel won it for you"
   50, 0, 40     => "More lucky than clever"
-  10, -5, 0     => "Too close to explain"
+  10, -5, 0     => "The stewards are baffled"
+  40, 0, 20     => "More lucky than clever"
+  10, 60, 50    => "Won on merit"
   -50, -90, 40  => "Lucky, but outridden"
   -50, -40, -10 => "Outridden"
   -50, -25, -25 => "Outridden"
   -50, 40, -90  => "Robbed by the wheel"
   -50, 0, -40   => "Mostly bad luck"
-  -10, 0, 0     => "Too close to explain"
+  -10, 0, 0     => "The stewards are baffled"
+  -40, -20, 0   => "Outridden"
 }
 
 test "the summary says which way judgment and luck each went" {
   expect summary(account(-50, 42, -95))
     == "You gained 4.2 lengths through judgment, and lost 9.5 lengths through luck."
   expect summary(account(10, 0, 3))
-    == "You broke even through judgment, and gained 0.3 lengths through luck."
+    == "You broke even through judgment, and gained 0.3 lengths through luck. You gained 0.7 lengths that they did not foresee."
 }
 
 test "a race that was decided by what the stewards didn't foresee says so" {

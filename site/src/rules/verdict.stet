@@ -4,16 +4,16 @@ import ./move { Side }
 import ./review { Ledger, Note }
 import ./rounding { divide_rounded }
 
-// Whichever did more for the winner. It's neither if both favored the loser.
-pub type Cause = judgment | luck | neither
+// Whichever did most for the winner. A tie goes to the one that's listed first.
+pub type Cause = judgment | luck | unforeseen
 
 pub data Verdict { winner: Side, cause: Cause, was_opposed: Bool }
 
 pub fn verdict(ledger: Ledger) -> Verdict {
   (winner, sign) = if ledger.margin > 0 { (Side.you, 1) } else { (Side.rival, -1) }
   (judgment, luck) = (sign * ledger.judgment(), sign * ledger.luck())
-  cause: Cause = if max(judgment, luck) <= 0 {
-    :neither
+  cause: Cause = if sign * ledger.unforeseen() > max(judgment, luck) {
+    :unforeseen
   } else if judgment >= luck {
     :judgment
   } else {

@@ -49,7 +49,9 @@ These are proved, for every call that returns. Each ends by saying where its pro
 - **The Engine's choice is always graded best,** and it never passes up a sure win, but plays one with the highest expected margin. Every rival has a move until the race is over. That the page plays the choice of the rival that you picked is only tested.
 - **No choice can earn luck.** Over the 20 slots, a move's luck averages to within 0.05 lengths of zero. A move with no risk has none.
 - **The chart and the account agree.** Each of the chart's points is the sum of the turns so far, and the account's two totals are the sums of them all. Each gain goes to the right side and the right line, and the margin is the real one. Unforeseen is whatever is left, so no proof says that it's small.
-- **The headline never contradicts the account,** about who won or which way judgment and luck went. Each highlight is your own strongest turn of its kind, and is left out only if you had none.
+- **The headline never contradicts the account,** about who won, which way judgment and luck went, or which of the three did most.
+- **Nor does the summary.** It says which way judgment and luck each went and how far, and adds Unforeseen just when the stewards are baffled. The sentence before it, on who beat whom, is only tested.
+- **Each highlight** is your own strongest turn of its kind, and is left out only if you had none.
 - **A saved race comes back as it was,** with the same moves and spins. A turn is saved before it's shown, by adding it to the tab's race, which keeps its rival and every earlier turn. Writing to the browser's storage, reading it back, and that only New race starts over are just tested.
 
 These are only tested:

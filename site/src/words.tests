@@ -26,3 +26,11 @@ test "the commentary says whom a vent blew aside" {
   expect told(with_horse(Field(), :kettle, hot), vent(:kettle), 0)
     == "Kettle vents, and cools right down."
 }
+
+test "the result says who won, and by how far" {
+  for left in 1..=20 {
+    margin = if left == 1 { "1 length" } else { "{left} lengths" }
+    expect result(field_at(20, 20, 20, 20 - left), :pym) == "You beat Miss Pym by {margin}."
+    expect result(field_at(20 - left, 20, 20, 20), :pym) == "Miss Pym beat you by {margin}."
+  }
+}

@@ -52,7 +52,35 @@ table title(winner: Side, cause: Cause, was_opposed: Bool) -> Str {
   _      | :unforeseen | _     => "The stewards are baffled"
 }
 
+// Which way a figure went, and how far.
+spec fn in_words(tenths: Int) -> [u8] {
+  if tenths > 0 {
+    "gained {tenths / 10}.{tenths % 10} lengths".bytes
+  } else if tenths < 0 {
+    "lost {-tenths / 10}.{-tenths % 10} lengths".bytes
+  } else {
+    "broke even".bytes
+  }
+}
+
 pub fn summary(ledger: Ledger) -> Text {
+  spec judgment = ledger.judgment()
+  spec luck = ledger.luck()
+  spec opening = "You ".bytes
+    + in_words(judgment)
+    + " through judgment, and ".bytes
+    + in_words(luck)
+    + " through luck.".bytes
+  claim result.bytes
+    == if is_mostly_unforeseen(ledger) {
+      opening
+        + " You ".bytes
+        + in_words(ledger.margin - judgment - luck)
+        + " that they did not foresee.".bytes
+    } else {
+      opening
+    }
+
   explained =
     "You {change(ledger.judgment())} through judgment, and {change(ledger.luck())} through luck."
   if verdict(ledger).cause != :unforeseen { return explained }

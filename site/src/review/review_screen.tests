@@ -42,6 +42,17 @@ pub fn cursed_race() -> List<SavedTurn> {
   }
 }
 
+// You both ride as Mad Jack does, and the wheel treats you about alike.
+fn baffling_race() -> List<SavedTurn> {
+  var turns = List<SavedTurn>()
+  while Rival.jack.decide(SavedRace { turns }.replay().field) is some(decision) {
+    hiccups = [8, 10, 15, 16, 18, 21, 23].has(turns.size + 1)
+    turns.push(if hiccups { red(decision.move) } else { clean(decision.move) })
+  }
+
+  turns
+}
+
 pub fn open_review(turns: List<SavedTurn>) -> BrowserTab {
   tab = open_race(turns)
   tab.click("Ask the stewards")
@@ -88,6 +99,16 @@ test "a race that's lost to the wheel is called that, and no hiccup is called a 
   expect tab.texts(css(".account .part dd"))[0] == "0.0"
   expect tab.count(css(".chart .hiccup")) > 0 and tab.count(css(".chart .mistake")) == 0
   expect tab.texts(css(".highlights b")) == ["Good call, bad spin"]
+}
+
+test "a race that the stewards can't explain is called that, with the account's figures" {
+  set_time_limit(120s)
+  tab = open_review(baffling_race())
+  expect tab.texts(css(".account :is(.total, .rest) dd")) == ["+1.8", "+0.1", "+4.1", "+6.0"]
+  expect tab.texts(css(".review h2")) == ["The stewards are baffled"]
+  expect tab.texts(css(".summary")) == [
+    "You beat Mad Jack by 6 lengths. You gained 1.8 lengths through judgment, and gained 0.1 lengths through luck. You gained 4.1 lengths that they did not foresee.",
+  ]
 }
 
 test "the account counts the hiccups, and those that the odds promised" {

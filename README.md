@@ -61,8 +61,9 @@ These are only tested:
 - That a review is of the race that was just run. Tests check that after every event.
 - All that the page shows: the odds on the buttons and the wheel, the horses' places, the commentary, the headline and the summary, the chart's lines, the account with its counts, each turn's options, and the table. Page tests read these back, for a race that's won and in part for one that's lost. They also count each side's hiccups over 100 turns, and cover reloads, second tabs, damaged saves and interrupted turns.
 - That a page which Back revives shows the tab's race as it is now. A test tab can't revive one, so test/back.py does it in Chromium.
+- That the rival's moves and the review are the same when the browser won't start a worker. Each search is written once for both, and the compiler checks that only background.stet uses a worker. test/no_worker.py tries it in Chromium, with workers that are missing, forbidden or fail to load.
 
-Nothing tests how the sounds sound, or the page doing its own searches when the browser won't start a worker. A saved race is checked against the rules as it's loaded, but someone who edits it can choose their own spins.
+Nothing tests how the sounds sound. A saved race is checked against the rules as it's loaded, but someone who edits it can choose their own spins.
 
 ## The code
 
@@ -71,6 +72,7 @@ Nothing tests how the sounds sound, or the page doing its own searches when the 
 | rules/ | The race, the search and the review, with their claims. It has no vars or views |
 | app.stet | The page, and the claims about who may spin the wheel |
 | game.stet, saved.stet | The race that's being run and how it's kept, with their claims |
+| background.stet | Runs a search in a worker, or on the page if there's none |
 | track/ | The drawing of the course, the horses and the wheel, and a turn's animation |
 | play/ | The race screen and its controls |
 | review/ | The review screen, and the claim about its headline |

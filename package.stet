@@ -7,5 +7,7 @@ limits site
   only site/src/rules/wheel may use Random
   // Nor can anything put a loaded wheel in its place.
   nobody may use Random.implement
+  // Each search is written once, and is the same with a worker or without one.
+  only site/src/background may use Workers
 
 ui site/

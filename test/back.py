@@ -3,9 +3,8 @@
 
 A test tab's Back always loads the page afresh, so this needs a real browser.
 """
-import json
-
 from support.chromium import open_tab
+from support.game import at_the_review, play_a_round, race, saved_race, store, wait_for_you
 
 # As the page is revived, this notes the heading that it draws first.
 WATCH_FOR_REVIVAL = """addEventListener('pageshow', () =>
@@ -21,36 +20,9 @@ STALL_THE_SEARCH = """const post = Worker.prototype.postMessage
   }"""
 
 
-def race(rival, pressure, count):
-    """The first `count` turns of a race with no hiccups, which you win on the 15th."""
-    runners = ["kettle", "cinder"] * 4 + ["piston", "rivet"] * 4
-    return {"rival": rival, "turns": [
-        {"move": {"runner": runner, "order": {"stride": pressure if i % 2 else 4}}, "slot": 19}
-        for i, runner in enumerate(runners[:count])]}
-
-
-def store(tab, saved):
-    tab.visit("/icon.svg")
-    tab.run(f"sessionStorage.race = {json.dumps(json.dumps(saved))}")
-
-
-def saved_race(tab):
-    return json.loads(tab.run("sessionStorage.race"))
-
-
 def go_back(tab):
     tab.run("history.back()")
     return tab.wait_for("window.firstHeading")
-
-
-def wait_for_you(tab):
-    tab.wait_for("document.querySelector('.order[aria-disabled=false], .finish') != null")
-
-
-def play_a_round(tab, horse, turns):
-    tab.click(f".{horse} .order")
-    tab.wait_for(f"JSON.parse(sessionStorage.race).turns.length == {turns}")
-    wait_for_you(tab)
 
 
 def back_takes_no_turn_back(tab):
@@ -75,11 +47,6 @@ def mid_search(tab):
     tab.run(STALL_THE_SEARCH)
     tab.click(".piston .order")
     tab.wait_for("window.isSearching")
-
-
-def at_the_review(tab):
-    tab.click(".finish .primary")
-    tab.text(".account")
 
 
 def all_that_shows(tab):

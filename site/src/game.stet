@@ -1,6 +1,6 @@
 // The race that's being run, and whose turn it is.
 import storage
-import worker
+import ./background
 import ./rules/move { Move }
 import ./rules/rival { Rival }
 import ./rules/turn { Decision, Turn }
@@ -118,8 +118,6 @@ task ride_for_rival {
 
   await sleep(thinking_time)
   (rider, seen) = (@rival, @race.field)
-
-  // If the browser won't start a worker, the page does the search itself.
-  choice = await worker.run(() => rider.decide(seen)) else rider.decide(seen)
+  choice = await background.run(() => rider.decide(seen))
   take_turn(choice else panic("a rival always has a move"))
 }

@@ -63,6 +63,10 @@ class Tab:
     def click(self, selector):
         self.wait_for(f"document.querySelector('{selector}').click(), true")
 
+    def run_before_each_page(self, script):
+        self.send("Page.enable")
+        self.send("Page.addScriptToEvaluateOnNewDocument", source=script)
+
     def visit(self, path):
         address = self.origin + path
         self.send("Page.navigate", url=address)

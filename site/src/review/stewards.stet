@@ -1,5 +1,5 @@
 // The review's state. The stewards set to work as soon as a race is over.
-import worker
+import ../background
 import ../game
 import ../rules/review { Note }
 
@@ -24,7 +24,7 @@ task confer {
   restart on game.race
 
   for turn in copy game.race.turns {
-    note = await worker.run(() => Note(turn)) else Note(turn)
+    note = await background.run(() => Note(turn))
     @notes.push(note)
   }
 }

@@ -1,0 +1,34 @@
+"""Steps in the game that the scripts share."""
+import json
+
+
+def race(rival, pressure, count):
+    """The first `count` turns of a race with no hiccups, which you win on the 15th."""
+    runners = ["kettle", "cinder"] * 4 + ["piston", "rivet"] * 4
+    return {"rival": rival, "turns": [
+        {"move": {"runner": runner, "order": {"stride": pressure if i % 2 else 4}}, "slot": 19}
+        for i, runner in enumerate(runners[:count])]}
+
+
+def store(tab, saved):
+    tab.visit("/icon.svg")
+    tab.run(f"sessionStorage.race = {json.dumps(json.dumps(saved))}")
+
+
+def saved_race(tab):
+    return json.loads(tab.run("sessionStorage.race"))
+
+
+def wait_for_you(tab):
+    tab.wait_for("document.querySelector('.order[aria-disabled=false], .finish') != null")
+
+
+def play_a_round(tab, horse, turns):
+    tab.click(f".{horse} .order")
+    tab.wait_for(f"JSON.parse(sessionStorage.race).turns.length == {turns}")
+    wait_for_you(tab)
+
+
+def at_the_review(tab):
+    tab.click(".finish .primary")
+    tab.text(".account")

@@ -53,6 +53,7 @@ These are proved, for every call that returns. Each ends by saying where its pro
 - **Nor does the summary.** It says which way judgment and luck each went and how far, and adds Unforeseen just when the stewards are baffled. The sentence before it, on who beat whom, is only tested.
 - **Each highlight** is your own strongest turn of its kind, and is left out only if you had none.
 - **A saved race comes back as it was,** with the same moves and spins. A turn is saved before it's shown, by adding it to the tab's race, which keeps its rival and every earlier turn. Writing to the browser's storage, reading it back, and that only New race starts over are just tested.
+- **Sound off means silence.** No sound is started while it's off, and the compiler checks that only the speaker can make one. One that has begun plays out, within about a second.
 
 These are only tested:
 
@@ -62,6 +63,7 @@ These are only tested:
 - All that the page shows: the odds on the buttons and the wheel, the horses' places, the commentary, the headline and the summary, the chart's lines, the account with its counts, each turn's options, and the table. Page tests read these back, for a race that's won and in part for one that's lost. They also count each side's hiccups over 100 turns, and cover reloads, second tabs, damaged saves and interrupted turns.
 - That a page which Back revives shows the tab's race as it is now. A test tab can't revive one, so test/back.py does it in Chromium.
 - That the rival's moves and the review are the same when the browser won't start a worker. Each search is written once for both, and the compiler checks that only background.stet uses a worker. test/no_worker.py tries it in Chromium, with workers that are missing, forbidden or fail to load.
+- That sounds do start while the sound is on, and again when it's turned back on. test/sound.py counts them in Chromium.
 
 Nothing tests how the sounds sound. A saved race is checked against the rules as it's loaded, but someone who edits it can choose their own spins.
 
@@ -70,9 +72,10 @@ Nothing tests how the sounds sound. A saved race is checked against the rules as
 | In site/src | What it has |
 |-|-|
 | rules/ | The race, the search and the review, with their claims. It has no vars or views |
-| app.stet | The page, and the claims about who may spin the wheel |
+| app.stet | The page, and the claims about who may spin the wheel and when a sound may start |
 | game.stet, saved.stet | The race that's being run and how it's kept, with their claims |
 | background.stet | Runs a search in a worker, or on the page if there's none |
+| sounds.stet, speaker.stet | The race's noises, and the one place that plays them |
 | track/ | The drawing of the course, the horses and the wheel, and a turn's animation |
 | play/ | The race screen and its controls |
 | review/ | The review screen, and the claim about its headline |

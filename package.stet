@@ -9,5 +9,7 @@ limits site
   nobody may use Random.implement
   // Each search is written once, and is the same with a worker or without one.
   only site/src/background may use Workers
+  // So the claim on the speaker, in app.stet, covers every sound.
+  only site/src/speaker may use Media
 
 ui site/

@@ -10,6 +10,7 @@ import ./rules/race { Race }
 import ./rules/wheel
 import ./saved { SavedRace }
 import ./sounds
+import ./speaker
 
 // Chance has one way into a race, so nobody can look at a result, or make one up, on the side.
 // Each function that's let off here has claims of its own.
@@ -18,6 +19,9 @@ claim never uses wheel.spin except [game.take_turn]
 claim never uses game.take_turn except [game.choose, game.ride_for_rival]
 claim never uses Race.add except [game.take_turn, SavedRace.replay]
 claim never uses game.save except [game.start, game.take_turn]
+
+// Sound off means silence, whichever handler or task wants to make a noise.
+claim before speaker.play(_) { sounds.is_on }
 
 type Popup = new_race | rules
 

@@ -2,17 +2,16 @@
 import browser
 import storage
 import ./rules/turn { Turn }
+import ./speaker { Tone }
 
 live setting = storage.slot("sound", true)
 pub live is_on = @setting.value
-
-var audio: AudioContext? = none
 
 pub fn toggle() { @setting.set(not @is_on) }
 
 // A browser only allows sound after a click or a key press, so this is called for each of yours.
 pub fn wake() {
-  if @is_on and @audio is none and window.supports("AudioContext") { @audio = AudioContext() }
+  if @is_on { speaker.wake() }
 }
 
 // The wheel's ticks get further apart as it slows.
@@ -46,19 +45,7 @@ fn whistle() {
   for pitch in [587.0, 698.0, 880.0] { note(:sine, pitch * 0.94, pitch, 0.0, 0.9, 0.07) }
 }
 
-// A note that slides from one pitch to another as it fades. Times are in seconds.
 fn note(wave: OscillatorType, from: F64, to: F64, delay: F64, length: F64, loudness: F64) {
   if not @is_on { return }
-  context = @audio else return
-  start = context.current_time + delay
-  tone = OscillatorNode(context, type: wave)
-  tone.frequency.set_value_at_time(from, start)
-  tone.frequency.exponential_ramp_to_value_at_time(to, start + length)
-  volume = GainNode(context)
-  volume.gain.set_value_at_time(loudness, start)
-  volume.gain.exponential_ramp_to_value_at_time(0.001, start + length)
-  tone.connect(volume)
-  volume.connect(context.destination)
-  tone.start(start)
-  tone.stop(start + length)
+  speaker.play(Tone { wave, from, to, delay, length, loudness })
 }

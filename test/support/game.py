@@ -23,8 +23,12 @@ def wait_for_you(tab):
     tab.wait_for("document.querySelector('.order[aria-disabled=false], .finish') != null")
 
 
-def play_a_round(tab, horse, turns):
-    tab.click(f".{horse} .order")
+def play_a_round(tab, horse, turns, button=1):
+    tab.click(f".{horse} .order:nth-child({button})")
+    finish_the_round(tab, turns)
+
+
+def finish_the_round(tab, turns):
     tab.wait_for(f"JSON.parse(sessionStorage.race).turns.length == {turns}")
     wait_for_you(tab)
 

@@ -11,7 +11,7 @@ It's a web page of HTML and SVG, written in Stet. Stet's pages are experimental,
 
 ## How to play
 
-On each turn, press one order for one of your two blue horses, or use the keys 1 to 5 and Q to T. Point at an order to see it chalked on the track. The first stable to get both horses round the 20 lengths wins. You go first, and New race offers three rivals.
+On each turn, press one order for one of your two blue horses, or use the keys 1 to 5 and Q to T. Each button says whom it jostles or may kick, in red if that's your own horse. Point at an order to see it chalked on the track. The first stable to get both horses round the 20 lengths wins. You go first, and New race offers three rivals.
 
 - **Pressure** 1, 2, 3 or 4 strides 3, 4, 5 or 6 lengths. A cold horse hiccups 0%, 5%, 15% or 25% of the time.
 - **Heat.** Each attempt adds its pressure to the horse's heat, up to 10. Each mark of heat adds 5 points to the odds.

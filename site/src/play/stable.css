@@ -49,7 +49,7 @@ b { font: 700 1.7rem/1.1 var(--font-heading) }
 .odds { font-size: 0.84rem; font-weight: 600 }
 .risk { width: 84%; height: 5px; margin: 2px 0; border-radius: 3px; background: #0002; overflow: hidden }
 .risk i { display: block; height: 100%; background: var(--red) }
-.effect { color: #1d5c3a; font-size: 0.75rem; font-weight: 600 }
+.effect { display: grid; color: #1d5c3a; font-size: 0.75rem; font-weight: 600 }
 .effect .own { color: #a82414 }
 
 @media (max-width: 1000px) {

@@ -81,10 +81,17 @@ view StrideFace(field: Field, move: Move, pressure: Pressure) {
   <span class="risk"><i style.width="{percent(field.risk(move))}%"></i></span>
   <span class="warming">"heat to {@horse.heat_after(pressure)}"</span>
   <span class="effect">
+    if setback(field, move, false) is some(jostle) {
+      <Warning deed="jostles" victim={jostle.runner}/>
+    }
     if field.risk(move) > 0 and setback(field, move, true) is some(kick) {
-      <span class.own={kick.runner.side == :you}>"may kick {kick.runner.label}"</span>
+      <Warning deed="may kick" victim={kick.runner}/>
     }
   </span>
+}
+
+view Warning(deed: Str, victim: Runner) {
+  <span class.own={victim.side == :you}>"{deed} {victim.label}"</span>
 }
 
 view VentFace(field: Field, runner: Runner) {

@@ -1,9 +1,9 @@
-import test_tabs { css }
-import ../helpers { clean, open_race, pressure }
+import test_tabs { BrowserTab, css }
+import ../helpers { clean, open_race, pressure, red }
 import ../rules/field { stride, vent }
 import ../rules/race { Race }
 import ../rules/turn { Slot, Turn, decide }
-import ../saved { SavedRace }
+import ../saved { SavedRace, SavedTurn }
 
 with test_tabs
 
@@ -27,7 +27,7 @@ fn race_after(rounds: [(Step, Step)]) -> Race {
   race
 }
 
-test "at any point in a race, each button and the wheel show the stated odds" (
+test "at any point in a race, each button shows its jostle and its odds, as the wheel does" (
   rounds: List<(Step, Step)>,
 ) {
   set_time_limit(120s)
@@ -49,6 +49,13 @@ test "at any point in a race, each button and the wheel show the stated odds" (
         "heat to {min(horse.heat + i + 1, 10)}",
       ]
       expect (tab.attribute(css("{button} .risk i"), "style") else "").contains(" {odds}%")
+      in_the_way = Runner.all.filter(other => {
+        there = race.field.horse(other)
+        there.at == horse.at + lengths and there.at < 20 and not there.is_aside
+      })
+
+      expect tab.texts(css("{button} .effect > span", showing: "jostles"))
+        == in_the_way.map(other => "jostles {other.label}")
       tab.hover(css(button))
       expect tab.texts(css(".dial .percent")) == ["{odds}%"]
       expect 100 * tab.count(css(".slot.red")) == odds * tab.count(css(".slot"))
@@ -69,4 +76,47 @@ test "a horse on the verge is offered shorter strides, at the same odds" {
     == ["15% hiccup", "20% hiccup", "30% hiccup", "40% hiccup", "no risk"]
   tab.hover(pressure("piston", 2))
   expect tab.attribute(css(".mark.stride"), "cx") == tab.attribute(css(".number", text: "7"), "x")
+}
+
+// Kettle ends up cold at 4, with Piston at 8, Cinder at 3 and Rivet at 7.
+fn crowded_race(rivals_third_turn: SavedTurn) -> List<SavedTurn> {
+  [
+    clean(stride(:piston, 2)),
+    clean(stride(:rivet, 1)),
+    clean(stride(:piston, 2)),
+    clean(stride(:rivet, 2)),
+    clean(stride(:kettle, 2)),
+    rivals_third_turn,
+    clean(vent(:kettle)),
+    clean(stride(:cinder, 1)),
+  ]
+}
+
+fn warnings(tab: BrowserTab, level: Int, kind: Str = "span") -> List<Text> {
+  tab.texts(css(".kettle .order:nth-child({level}) .effect > {kind}"))
+}
+
+test "a button warns of a jostle as well as a kick, and marks your own horse" {
+  tab = open_race(crowded_race(red(stride(:cinder, 2))))
+  expect warnings(tab, 1) == ["jostles Rivet"] and warnings(tab, 1, kind: ".own").is_empty()
+  expect warnings(tab, 2) == ["jostles Piston", "may kick Cinder"]
+  expect warnings(tab, 2, kind: ".own") == ["jostles Piston"]
+  expect warnings(tab, 3) == ["may kick Cinder"]
+}
+
+test "a horse on the verge isn't jostled" {
+  tab = open_race(crowded_race(clean(vent(:rivet))))
+  expect tab.texts(css(".horse-card .place")) == ["at 4", "on the verge at 8"]
+  expect warnings(tab, 2) == ["may kick Cinder"]
+}
+
+test "both warnings fit on their button, one above the other" {
+  tab = open_race(crowded_race(red(stride(:cinder, 2))))
+  tab.resize(each(390, 1280), 800)
+  button = tab.bounding_box(pressure("kettle", 2))
+  [jostle, kick] = tab.bounding_boxes(css(".kettle .order:nth-child(2) .effect > span"))
+    else panic("there are two warnings")
+  expect jostle.y + jostle.height <= kick.y + 0.1
+    and kick.y + kick.height <= button.y + button.height
+  expect not tab.overflows_horizontally(css(".order"))
 }

@@ -41,3 +41,16 @@ test "each rider's line of the account matches their own rows" {
     == "{yours.count(row => column[4][row] == "Best")} of 9 best"
   expect tab.count(css(".chart .mistake")) == yours.count(row => column[4][row] == "Mistake")
 }
+
+test "a turn's choice, grade, judgment and luck show without scrolling sideways" {
+  set_time_limit(120s)
+  width = 390
+  tab = open_review(short_race())
+  tab.resize(width, 800)
+  panel = tab.bounding_box(css("section[aria-label='Every turn']"))
+  for column in [3, 4, 7, 8] {
+    for cell in tab.bounding_boxes(css("tbody td:nth-child({column})")) {
+      expect panel.x <= cell.x and cell.x + cell.width <= panel.x + panel.width
+    }
+  }
+}

@@ -42,15 +42,18 @@ test "each rider's line of the account matches their own rows" {
   expect tab.count(css(".chart .mistake")) == yours.count(row => column[4][row] == "Mistake")
 }
 
-test "a turn's choice, grade, judgment and luck show without scrolling sideways" {
+test "from a phone's width to a laptop's, all of a turn shows without scrolling sideways" {
   set_time_limit(120s)
-  width = 390
   tab = open_review(short_race())
-  tab.resize(width, 800)
-  panel = tab.bounding_box(css("section[aria-label='Every turn']"))
-  for column in [3, 4, 7, 8] {
-    for cell in tab.bounding_boxes(css("tbody td:nth-child({column})")) {
+  for width in [390, 320, 480, 600, 641, 700, 761, 800, 1001, 1280] {
+    tab.resize(width, 800)
+    panel = tab.bounding_box(css("section[aria-label='Every turn']"))
+    for cell in tab.bounding_boxes(css("tbody td")) {
       expect panel.x <= cell.x and cell.x + cell.width <= panel.x + panel.width
     }
+
+    expect not tab.overflows_horizontally(css("div:has(> table), tbody td"))
+    expect tab.texts(css("tbody tr[aria-rowindex='2'] td"))
+      == ["Turn 1", "You", "Kettle, pressure 4", "Best", "25%", "Clean", "0.0", "+1.4"]
   }
 }

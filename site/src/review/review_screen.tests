@@ -43,7 +43,7 @@ pub fn cursed_race() -> List<SavedTurn> {
 }
 
 // You both ride as Mad Jack does, and the wheel treats you about alike.
-fn baffling_race() -> List<SavedTurn> {
+pub fn baffling_race() -> List<SavedTurn> {
   var turns = List<SavedTurn>()
   while Rival.jack.decide(SavedRace { turns }.replay().field) is some(decision) {
     hiccups = [8, 10, 15, 16, 18, 21, 23].has(turns.size + 1)

@@ -24,13 +24,13 @@ Row is fields.Fields
 
 const columns: List<data_table.Column> = [
   data_table.column("turn", "Turn", width: 100),
-  data_table.column("rider", "Rider", width: 160),
+  data_table.column("rider", "Rider", width: 160, cell_class: "card-top"),
   data_table.column("choice", "Choice", width: 190),
-  data_table.column("grade", "Grade", width: 130),
-  data_table.column("odds", "Odds", width: 110, numeric: true),
-  data_table.column("spin", "Spin", width: 150),
-  data_table.column("judgment", "Judgment", width: 150, numeric: true),
-  data_table.column("luck", "Luck", width: 130, numeric: true),
+  data_table.column("grade", "Grade", width: 130, cell_class: "card-top"),
+  data_table.column("odds", "Odds", width: 110, numeric: true, cell_class: "paired"),
+  data_table.column("spin", "Spin", width: 150, cell_class: "paired"),
+  data_table.column("judgment", "Judgment", width: 150, numeric: true, cell_class: "paired"),
+  data_table.column("luck", "Luck", width: 130, numeric: true, cell_class: "paired"),
 ]
 
 fn row_for(index: Int, note: Note, rival: Str) -> Row {
@@ -51,13 +51,7 @@ pub view TurnTable(notes: List<Note>, rival: Str, on.pick: Int) {
   live rows = List.filled_by(notes.size, i => row_for(i, notes[i], rival))
   live table = data_table.table(@rows, row => "{row.turn}", columns, is_paged: false)
 
-  <data_table.Table
-    table={@table}
-    label="Every turn"
-    class="pin-first"
-    cards={false}
-    style.max-height="24rem"
-  >
+  <data_table.Table table={@table} label="Every turn" class="pin-first" style.max-height="24rem">
     view cell(row, field) {
       match field {
         "turn" => <button

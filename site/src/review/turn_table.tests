@@ -1,6 +1,6 @@
 import test_tabs { css }
 import ./figures { plain }
-import ./review_screen { open_review, short_race, tenths }
+import ./review_screen { baffling_race, open_review, short_race, tenths }
 
 with test_tabs
 
@@ -45,7 +45,7 @@ test "each rider's line of the account matches their own rows" {
 test "from a phone's width to a laptop's, all of a turn shows without scrolling sideways" {
   set_time_limit(120s)
   tab = open_review(short_race())
-  for width in [390, 320, 480, 600, 641, 700, 761, 800, 1001, 1280] {
+  for width in [390, 320, 480, 600, 768, 769, 800, 1001, 1200, 1240, 1280] {
     tab.resize(width, 800)
     panel = tab.bounding_box(css("section[aria-label='Every turn']"))
     for cell in tab.bounding_boxes(css("tbody td")) {
@@ -56,4 +56,19 @@ test "from a phone's width to a laptop's, all of a turn shows without scrolling 
     expect tab.texts(css("tbody tr[aria-rowindex='2'] td"))
       == ["Turn 1", "You", "Kettle, pressure 4", "Best", "25%", "Clean", "0.0", "+1.4"]
   }
+}
+
+test "on a phone, scrolling down the cards passes every turn of a long race" {
+  set_time_limit(120s)
+  tab = open_review(baffling_race())
+  tab.resize(390, 800)
+  var seen = Set<Text>()
+  for _ in 0..15 {
+    for turn in tab.texts(css("tbody td:first-child")) { seen.add(turn) }
+    tab.scroll_by(css("div:has(> table)"), 0.0, 300.0)
+  }
+
+  expect List.filled_by(29, i => "Turn {i + 1}").all(turn => seen.has(turn))
+  tab.click("Inspect turn 29")
+  expect tab.texts(css("#inspector h3")) == ["Turn 29: You chose Piston, pressure 4"]
 }

@@ -30,7 +30,8 @@ test "you move, the rival answers, and heat raises the odds" {
   ].has((theirs, tab.texts(css(".to-run"))[0]))
   expect tab.texts(css(".kettle .odds"))
     == ["5% hiccup", "10% hiccup", "20% hiccup", "30% hiccup", "no risk"]
-  expect tab.texts(css(".rival-horse")) == ["Cinder Heat 4", "Rivet Heat 0"]
+  cinder = if theirs == "Cinder thunders to 6." { "at 6" } else { "in the gate" }
+  expect tab.texts(css(".rival-horse")) == ["Cinder {cinder} Heat 4", "Rivet in the gate Heat 0"]
   expect tab.is_visible("Your turn") and tab.is_enabled(vent("kettle"))
 }
 
@@ -75,7 +76,7 @@ test "the buttons warn of kicks, and a vent blows a neighbor aside" {
   expect positions(tab) == "Kettle is at 6. Piston is at 3. Cinder is at 5. Rivet is in the gate."
   expect tab.texts(css(".kettle .effect > span"))
     == List<Text>.filled(4, "may kick Cinder") + ["blows Cinder"]
-  expect tab.texts(css(".piston .effect > span")) == ["blows Cinder"]
+  expect tab.texts(css(".piston .effect > span")) == ["jostles Kettle", "blows Cinder"]
   tab.hover(pressure("kettle", 2))
   expect tab.attribute(css(".mark.kick"), "cx") == tab.attribute(css(".number", text: "2"), "x")
   tab.click(vent("kettle"))

@@ -75,13 +75,10 @@ view RivalStable() {
   <div class="rival-stable">
     <h2>{game.rival.label}</h2>
     for runner in [Runner.cinder, Runner.rivet] key runner.name {
+      horse = game.field.horse(runner)
       <p class="rival-horse {runner.name}">
-        <b>{runner.label}</b>
-        if game.field.horse(runner).is_home() {
-          <span>"home"</span>
-        } else {
-          <HeatGauge heat={game.field.horse(runner).heat}/>
-        }
+        <span><b>{runner.label}</b> " {words.whereabouts(horse)}"</span>
+        if not horse.is_home() { <HeatGauge heat={horse.heat}/> }
       </p>
     }
     <p class="to-run">

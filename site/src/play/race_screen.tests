@@ -1,7 +1,10 @@
 import test_tabs { BrowserTab, becomes_true, css, open_tab, wait }
-import ../helpers { open_race, positions, pressure, saved_race, vent }
-import ../review/review_screen { open_review, short_race, tenths }
+import ../helpers { clean, open_race, positions, pressure, red, saved_race, vent }
+import ../review/review_screen { baffling_race, open_review, short_race, tenths }
+import ../rules/field { stride }
+import ../rules/move { Move }
 import ../rules/rival { Rival }
+import ../saved { SavedTurn }
 
 with test_tabs
 
@@ -87,4 +90,25 @@ test "random steps break nothing" {
   tab = open_race(short_race()[..each(0, 16, 17)].map(turn => turn))
   tab.run_random_steps(40)
   expect tab.is_visible("New race")
+}
+
+// This leaves Rivet, Piston and Kettle on the verge at 2, 3 and 4, and Cinder at 6.
+pub fn three_on_the_verge() -> List<SavedTurn> {
+  [
+    clean(stride(:piston, 2)),
+    red(stride(:cinder, 4)),
+    red(stride(:kettle, 4)),
+    clean(stride(:rivet, 2)),
+    clean(stride(:kettle, 2)),
+    clean(Move { runner: :rivet, order: :vent }),
+    clean(Move { runner: :kettle, order: :vent }),
+    clean(stride(:cinder, 4)),
+  ]
+}
+
+test "the rival's panel gives each horse's place, and its heat until it's home" {
+  expect open_race(three_on_the_verge()).texts(css(".rival-horse"))
+    == ["Cinder at 6 Heat 8", "Rivet on the verge at 2 Heat 0"]
+  expect open_race(baffling_race()).texts(css(".rival-horse"))
+    == ["Cinder home", "Rivet at 14 Heat 4"]
 }

@@ -1,6 +1,8 @@
+import random
 import test_tabs { BoundingBox, BrowserTab, css }
-import ../helpers { open_race, saved_race }
+import ../helpers { clean, open_race, red, saved_race }
 import ../play/race_screen { three_on_the_verge }
+import ../saved { SavedRace, SavedTurn }
 
 with test_tabs
 
@@ -46,4 +48,38 @@ test "three horses on the verge of a bend cover neither each other nor any words
   tab = open_race(three_on_the_verge())
   tab.resize(each(1280, 390), 800)
   expect collisions(tab, saved_race(tab).replay().field) == []
+}
+
+// A random race in which the horses mill round one place until `count` of them have been blown
+// aside, and it's your turn. A stride that would leave the crowd hiccups instead.
+fn crowd_at(place: Int, count: Int) -> List<SavedTurn> {
+  var rng = random.new(10 * place + count), field = Field(), turns = List<SavedTurn>()
+  while field.horses.count(horse => horse.is_aside) < count or field.to_move != :you {
+    moves = field.moves()
+    move = moves[rng.below(moves.size)]
+    horse = field.horse(move.runner)
+    stays = match move.order {
+      :vent if horse.at < place - 1 => continue
+      :vent => false
+      :stride(pressure) => horse.is_aside or horse.landing(pressure) > place + 1
+    }
+
+    if stays and field.risk(move) == 0 { continue }
+    turns.push(if stays { red(move) } else { clean(move) })
+    field = field.after(move, stays)
+  }
+
+  turns
+}
+
+test "anywhere on either bend, no horse on the verge or tag covers anything" {
+  set_time_limit(480s)
+  (place, count) = (each(3, 5, 7, 14, 16, 18), each(1, 2, 3))
+  turns = crowd_at(place, count)
+  field = SavedRace { turns }.replay().field
+  tab = open_race(turns, rival: :engine)
+  for width in [390, 770, 1280] {
+    tab.resize(width, 800)
+    expect (width, collisions(tab, field)) == (width, [])
+  }
 }

@@ -19,6 +19,8 @@ On each turn, press one order for one of your two blue horses, or use the keys 1
 - **Venting** takes a turn and clears a horse's heat. It blows rivals within 2 lengths onto the verge, where nothing can hit them, but their next stride is 2 shorter.
 - **Jostling.** A horse that's landed on, or kicked onto another, drops back to the next free place. Horses in the gate or at home are safe from everything.
 
+A horse's tag gives its name, its heat and its place. One on the verge is drawn smaller, and tethered to a peg at its place, since in a crowd it may have to stand a little way off.
+
 Each tab keeps its own race, which outlasts a reload but not the tab. A spin is saved before it's shown, so neither reloading nor Back takes it back. If the browser refuses to store it, the page says so and the race goes on, but a reload loses the turns that weren't stored.
 
 ## How the review works
@@ -61,6 +63,7 @@ These are only tested:
 - How Mad Jack and Miss Pym choose.
 - That a review is of the race that was just run. Tests check that after every event.
 - All that the page shows: the odds on the buttons and the wheel, the horses' places, the commentary, the headline and the summary, the chart's lines, the account with its counts, each turn's options, and the table. Page tests read these back, for a race that's won and in part for one that's lost. They also count each side's hiccups over 100 turns, and cover reloads, second tabs, damaged saves and interrupted turns.
+- That no tag, and no horse on the verge, covers a horse, a tag or the page's words once they've come to rest. Random crowds are tried all round the track, and measured in Chromium on both bends at three widths. They can still cover a number that's painted on the track.
 - That a page which Back revives shows the tab's race as it is now. A test tab can't revive one, so test/back.py does it in Chromium.
 - That the rival's moves and the review are the same when the browser won't start a worker. Each search is written once for both, and the compiler checks that only background.stet uses a worker. test/no_worker.py tries it in Chromium, with workers that are missing, forbidden or fail to load.
 - That sounds do start while the sound is on, and again when it's turned back on. test/sound.py counts them in Chromium.
@@ -76,7 +79,7 @@ Nothing tests how the sounds sound. A saved race is checked against the rules as
 | game.stet, saved.stet | The race that's being run and how it's kept, with their claims |
 | background.stet | Runs a search in a worker, or on the page if there's none |
 | sounds.stet, speaker.stet | The race's noises, and the one place that plays them |
-| track/ | The drawing of the course, the horses and the wheel, and a turn's animation |
+| track/ | The drawing of the course, the horses and the wheel, finding room in a crowd, and a turn's animation |
 | play/ | The race screen and its controls |
 | review/ | The review screen, and the claim about its headline |
 

@@ -12,7 +12,8 @@ p { margin: 0 0 0.2em; line-height: 1.3 }
 .rival-horse { display: flex; justify-content: space-between; white-space: nowrap }
 .rival-horse b { color: color-mix(in srgb, var(--livery), white 45%) }
 
-/* On a wide screen the words sit in the infield, on either side of the wheel. */
+/* On a wide screen the words sit in the infield, on either side of the wheel.
+   track/course.stet says where, so that the horses keep clear of them. */
 @media (min-width: 761px) {
   .commentary, .rival-stable { position: absolute; top: 41%; font-size: max(1.27cqw, 11.5px); pointer-events: none }
   .commentary { left: 17.5%; width: 24.5% }

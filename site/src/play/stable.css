@@ -66,5 +66,6 @@ b { font: 700 1.7rem/1.1 var(--font-heading) }
   .order, .resting { min-height: 6.2rem }
   .order { padding: 0.3rem 1px 0.15rem }
   b { font-size: 1.3rem }
+  .effect { padding: 0 1px }
   .kind, .odds, .effect { font-size: 0.68rem; font-weight: 400; line-height: 1.15 }
 }

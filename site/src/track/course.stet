@@ -1,5 +1,6 @@
 // The shape of the track: a rectangle with round corners, which is run counterclockwise.
 import math { tau }
+import ./rect { Rect }
 
 // The lap is longer than the race, to leave room for the gate and the winners' enclosure.
 const lap_lengths = 24.0
@@ -18,6 +19,8 @@ pub data Course {
   horse_scale: F64,
   dial: Point,
   dial_scale: F64,
+  // Where race_screen.css lays words over the infield.
+  words: List<Rect> = [],
 }
 
 pub const wide = Course {
@@ -32,6 +35,10 @@ pub const wide = Course {
   horse_scale: 1.0,
   dial: Point { x: 600.0, y: 272.0 },
   dial_scale: 1.0,
+  words: [
+    Rect { left: 208.0, top: 214.0, right: 506.0, bottom: 360.0 },
+    Rect { left: 686.0, top: 214.0, right: 992.0, bottom: 333.0 },
+  ],
 }
 
 pub const compact = Course {
@@ -78,6 +85,23 @@ pub fn Course.point(self, lengths: F64, inward: F64 = 0.0) -> Point {
 // Horses run to the right along the bottom, and back along the top.
 pub fn Course.faces_right(self, point: Point) -> Bool { point.y > @center().y }
 
+pub fn Course.holds(self, rect: Rect) -> Bool {
+  0.0 <= rect.left and rect.right <= @width and 0.0 <= rect.top and rect.bottom <= @height
+}
+
+pub fn Point.plus(self, other: Point) -> Point { Point { x: @x + other.x, y: @y + other.y } }
+
+pub fn Point.minus(self, other: Point) -> Point { Point { x: @x - other.x, y: @y - other.y } }
+
+pub fn Point.toward(self, other: Point, part: F64) -> Point {
+  Point { x: @x + (other.x - @x) * part, y: @y + (other.y - @y) * part }
+}
+
+pub fn Point.distance_to(self, other: Point) -> F64 {
+  gap = other.minus(self)
+  (gap.x * gap.x + gap.y * gap.y).sqrt()
+}
+
 pub fn Point.text(self) -> Text { "{@x.to_fixed(1)} {@y.to_fixed(1)}" }
 
 test "the lap starts on the bottom straight, and is halfway round on the top one" {
@@ -89,7 +113,6 @@ test "the lap starts on the bottom straight, and is halfway round on the top one
 
 test "the places are evenly spaced" {
   (course, at) = (each(wide, compact), F64(each(0..20)))
-  (from, to) = (course.point(at), course.point(at + 1.0))
-  gap = ((to.x - from.x) * (to.x - from.x) + (to.y - from.y) * (to.y - from.y)).sqrt()
+  gap = course.point(at).distance_to(course.point(at + 1.0))
   expect 0.85 < gap / (course.horse_scale * 100.0) < 1.1
 }

@@ -1,5 +1,5 @@
 // The parts of the picture that never move.
-import ./course { Course }
+import ./course { Course, Point }
 import ../rules/horse { finish }
 
 const half_width = 36.0
@@ -12,17 +12,26 @@ pub view Ground(course: Course) {
   <Lap course={course} outward={-half_width - 42.0} part="infield"/>
   <path class="enclosure" d={along(course, F64(finish) - 0.5, 23.5 + 1.0)}/>
   for place in 1..finish {
-    middle = course.point(F64(place))
+    number = number_at(course, place)
     if place > 1 {
       <path class="divider" d={across(course, F64(place) - 0.5)}/>
     }
-    <text class="number" x={middle.x} y={middle.y + 24.0}>"{place}"</text>
+    <text class="number" x={number.x} y={number.y}>"{place}"</text>
   }
   <path class="start-line" d={across(course, 0.5)}/>
   <path class="finish-line" d={across(course, F64(finish) - 0.5)}/>
   <path class="finish-checks" d={across(course, F64(finish) - 0.5)}/>
   <Sign course={course} lengths={-0.5} words="GATE"/>
   <Sign course={course} lengths={F64(finish) + 0.7} words="HOME"/>
+}
+
+pub fn number_at(course: Course, place: Int) -> Point {
+  course.point(F64(place)).plus(Point { x: 0.0, y: 24.0 })
+}
+
+// Where a horse on the verge is tethered, at the edge of its place on the track.
+pub fn peg_at(course: Course, place: Int) -> Point {
+  course.point(F64(place), inward: half_width - 2.0)
 }
 
 view Lap(course: Course, outward: F64, part: Literal) {

@@ -10,9 +10,9 @@ pub data Pose {
   tilt: F64 = 0.0,
 }
 
-const verge = 64.0
+pub const verge = 64.0
 
-// Horses that can share a place stand a little apart.
+// Horses that share the gate or the enclosure stand a little apart.
 pub fn standing(runner: Runner, horse: Horse) -> Pose {
   row = F64(Int(runner) % 2)
   lane = if runner.side == :you { -22.0 } else { 26.0 }
@@ -25,11 +25,7 @@ pub fn standing(runner: Runner, horse: Horse) -> Pose {
   }
 
   if horse.is_aside {
-    return Pose {
-      lengths: F64(horse.at) + F64(Int(runner)) * 0.1 - 0.15,
-      inward: verge,
-      tilt: -14.0,
-    }
+    return Pose { lengths: F64(horse.at), inward: verge, tilt: -14.0 }
   }
 
   Pose { lengths: F64(horse.at) }

@@ -16,6 +16,8 @@
 
 .plate { fill: var(--ink); stroke: var(--livery); stroke-width: 1.5 }
 text { fill: var(--cream); font-size: 13px; font-weight: 700; text-anchor: middle }
+.place-plate { fill: color-mix(in srgb, var(--livery), white 45%) }
+.place { fill: var(--ink); font-size: 18px }
 .gauge { fill: #fff3 }
 .heat { fill: var(--fire) }
 

@@ -1,5 +1,5 @@
 // The drawing of a horse. It faces right, and stands on the origin.
-import ../rules/horse { Heat, max_heat }
+import ../rules/horse { Heat, Horse, max_heat }
 import ../rules/move { Runner }
 
 pub view SteamHorse(runner: Runner, heat: Heat, is_galloping: Bool = false) {
@@ -46,12 +46,14 @@ view Leg(x: Int, is_far: Bool) {
   </g>
 }
 
-// A horse's name, over a gauge that fills with its heat.
-pub view NameTag(runner: Runner, heat: Heat) {
+// A horse's name, over a gauge that fills with its heat, and then the number of its place.
+pub view NameTag(runner: Runner, horse: Horse) {
   <g class="name-tag {runner.name}">
-    <rect class="plate" x="-30" y="-13" width="60" height="24" rx="6"/>
-    <text y="1">{runner.label}</text>
-    <rect class="gauge" x="-25" y="4" width="50" height="4" rx="2"/>
-    <rect class="heat" x="-25" y="4" width={50 * heat / max_heat} height="4" rx="2"/>
+    <rect class="plate" x="-41" y="-13" width="82" height="24" rx="6"/>
+    <text x="-12" y="1">{runner.label}</text>
+    <rect class="gauge" x="-37" y="4" width="50" height="4" rx="2"/>
+    <rect class="heat" x="-37" y="4" width={50 * horse.heat / max_heat} height="4" rx="2"/>
+    <rect class="place-plate" x="17" y="-13" width="24" height="24" rx="6"/>
+    <text class="place" x="29" y="5">"{horse.at}"</text>
   </g>
 }

@@ -1,6 +1,6 @@
 import random
-import test_tabs { BoundingBox, BrowserTab, css }
-import ../helpers { clean, open_race, red, saved_race }
+import test_tabs { BoundingBox, BrowserTab, css, wait }
+import ../helpers { clean, open_race, pressure, red, saved_race }
 import ../play/race_screen { three_on_the_verge }
 import ../saved { SavedRace, SavedTurn }
 
@@ -48,6 +48,8 @@ test "three horses on the verge of a bend cover neither each other nor any words
   tab = open_race(three_on_the_verge())
   tab.resize(each(1280, 390), 800)
   expect collisions(tab, saved_race(tab).replay().field) == []
+  expect tab.texts(css(".name-tag text"))
+    == ["Kettle", "4", "Piston", "3", "Cinder", "6", "Rivet", "2"]
 }
 
 // A random race in which the horses mill round one place until `count` of them have been blown
@@ -72,7 +74,7 @@ fn crowd_at(place: Int, count: Int) -> List<SavedTurn> {
   turns
 }
 
-test "anywhere on either bend, no horse on the verge or tag covers anything" {
+test "anywhere on either bend, each tag gives its place, and no tag or horse on the verge covers anything" {
   set_time_limit(480s)
   (place, count) = (each(3, 5, 7, 14, 16, 18), each(1, 2, 3))
   turns = crowd_at(place, count)
@@ -81,5 +83,29 @@ test "anywhere on either bend, no horse on the verge or tag covers anything" {
   for width in [390, 770, 1280] {
     tab.resize(width, 800)
     expect (width, collisions(tab, field)) == (width, [])
+    expect not tab.overflows_horizontally(css("html, .rival-horse"))
   }
+
+  for runner in Runner.all {
+    horse = field.horse(runner)
+    expect tab.texts(css(".name-tag.{runner.name} text"))
+      == if horse.at == 0 { [] } else { ["{runner.label}", "{horse.at}"] }
+    expect tab.count(css(".{runner.name} .tether")) == if horse.is_aside { 1 } else { 0 }
+  }
+}
+
+fn drawn(tab: BrowserTab) -> List<Text?> {
+  Runner.all.flat_map(runner => [
+    tab.attribute(css("[data-horse={runner.name}]"), "transform"),
+    tab.attribute(css("g:has(> .name-tag.{runner.name})"), "transform"),
+  ])
+}
+
+test "while the wheel spins, no horse or tag makes room for what's coming" {
+  tab = open_race(three_on_the_verge())
+  before = drawn(tab)
+  tab.click(pressure("piston", 3))
+  wait(500ms)
+  expect drawn(tab) == before
+  expect tab.count(css(".tether")) == 3
 }

@@ -21,7 +21,13 @@ On each turn, press one order for one of your two blue horses, or use the keys 1
 
 A horse's tag gives its name, its heat and its place. One on the verge is drawn smaller, and tethered to a peg at its place, since in a crowd it may have to stand a little way off.
 
-Each tab keeps its own race, which outlasts a reload but not the tab. A spin is saved before it's shown, so neither reloading nor Back takes it back. If the browser refuses to store it, the page says so and the race goes on, but a reload loses the turns that weren't stored.
+Each tab keeps its own race, which outlasts a reload but not the tab. A spin is saved before it's shown, so neither reloading nor Back takes it back. If the browser refuses to store it, the page says so and the race goes on.
+
+## Limits
+
+- A reload loses any turns that the browser wouldn't store.
+- A saved race is checked against the rules as it's loaded, but someone who edits it can choose their own spins.
+- The letter keys need a Latin layout. The buttons work on any.
 
 ## How the review works
 
@@ -59,16 +65,16 @@ These are proved, for every call that returns. Each ends by saying where its pro
 
 These are only tested:
 
-- The search's figures, which are compared with endings worked by hand, two turns deep with a slow model that spins every slot, and four turns deep with one that weighs both results. The estimate at the end of the search is a rule of thumb, which the models share.
+- The search's expected margins, which are compared with endings worked by hand, two turns deep with a slow model that spins every slot, and four turns deep with one that weighs both results. The estimate at the end of the search is a rule of thumb, which the models share.
 - How Mad Jack and Miss Pym choose.
 - That a review is of the race that was just run. Tests check that after every event.
-- All that the page shows: the odds on the buttons and the wheel, the horses' places, the commentary, the headline and the summary, the chart's lines, the account with its counts, each turn's options, and the table. Page tests read these back, for a race that's won and in part for one that's lost. They also count each side's hiccups over 100 turns, and cover reloads, second tabs, damaged saves and interrupted turns.
+- All that the page shows: the odds and warnings on the buttons, the wheel, the horses' places, the commentary, the headline and the summary, the chart's lines, the account with its counts, each turn's options, and the table. Page tests read these back, for a race that's won and in part for one that's lost. They also count each side's hiccups over 100 turns, and cover reloads, second tabs, damaged saves and interrupted turns.
 - That no tag, and no horse on the verge, covers a horse, a tag or the page's words once they've come to rest. Random crowds are tried all round the track, and measured in Chromium on both bends at three widths. They can still cover a number that's painted on the track.
 - That a page which Back revives shows the tab's race as it is now. A test tab can't revive one, so test/back.py does it in Chromium.
 - That the rival's moves and the review are the same when the browser won't start a worker. Each search is written once for both, and the compiler checks that only background.stet uses a worker. test/no_worker.py tries it in Chromium, with workers that are missing, forbidden or fail to load.
 - That sounds do start while the sound is on, and again when it's turned back on. test/sound.py counts them in Chromium.
 
-Nothing tests how the sounds sound. A saved race is checked against the rules as it's loaded, but someone who edits it can choose their own spins.
+Nothing tests how the sounds sound.
 
 ## The code
 
@@ -81,6 +87,6 @@ Nothing tests how the sounds sound. A saved race is checked against the rules as
 | sounds.stet, speaker.stet | The race's noises, and the one place that plays them |
 | track/ | The drawing of the course, the horses and the wheel, finding room in a crowd, and a turn's animation |
 | play/ | The race screen and its controls |
-| review/ | The review screen, and the claim about its headline |
+| review/ | The review screen, and the claims about its headline and summary |
 
 The page uses Stet's look, icons, dialog, shortcuts and data_table. It leaves out the shortcuts' help sheet, since each key is printed on its button, and tooltips, since a move's odds and effects have to be in sight on a touch screen too. A turn's choices are a small chart and the account is a sum, so neither is a data_table.

@@ -58,7 +58,7 @@ These are proved, for every call that returns. Each ends by saying where its pro
 - **No choice can earn luck.** Over the 20 slots, a move's luck averages to within 0.05 lengths of zero. A move with no risk has none.
 - **The chart and the account agree.** Each of the chart's points is the sum of the turns so far, and the account's two totals are the sums of them all. Each gain goes to the right side and the right line, and the margin is the real one. Unforeseen is whatever is left, so no proof says that it's small.
 - **The headline never contradicts the account,** about who won, which way judgment and luck went, or which of the three did most.
-- **Nor does the summary.** It says which way judgment and luck each went and how far, and adds Unforeseen just when the stewards are baffled. The sentence before it, on who beat whom, is only tested.
+- **The summary never contradicts the account.** It says which way judgment and luck each went and how far, and adds Unforeseen just when the stewards are baffled. The sentence before it, on who beat whom, is only tested.
 - **Each highlight** is your own strongest turn of its kind, and is left out only if you had none.
 - **A saved race comes back as it was,** with the same moves and spins. A turn is saved before it's shown, by adding it to the tab's race, which keeps its rival and every earlier turn. Writing to the browser's storage, reading it back, and that only New race starts over are just tested.
 - **Sound off means silence.** No sound is started while it's off, and the compiler checks that only the speaker can make one. One that has begun plays out, within about a second.

@@ -72,6 +72,8 @@ pub fn running_gains(notes: [Note]) -> List<Gains> {
   var points: List<Gains> = [total]
   for done, note in notes {
     invariant points.size == done + 1 and total == points[done]
+
+    // The points so far are already right, and adding one leaves them alone.
     invariant every count in 0..=done { are_totals(points[count], notes[..count]) }
 
     total.judgment += note.gains().judgment

@@ -23,8 +23,20 @@ A horse's tag gives its name, its heat and its place. One on the verge is drawn 
 
 Each tab keeps its own race, which outlasts a reload but not the tab. A spin is saved before it's shown, so neither reloading nor Back takes it back. If the browser refuses to store it, the page says so and the race goes on.
 
+## The form book
+
+"Form book" in the header opens a record of your races, which every tab shares and which outlasts the browser. Keys give no orders there. A rival who was thinking still takes that turn, as under the rules dialog.
+
+- **A race is entered with its last spin.** Starting a new race gives up an unfinished one that has any turns. That's entered as a loss, with your lead at that moment as its margin.
+- **Each race is entered once,** whatever you reload. A duplicated tab adds its own only if it ends with other turns: another move, another stop of the wheel, or more or fewer of them.
+- **The rows** are newest first, and numbered from the oldest. Pressing one opens its whole review. **Given away** is what your own choices cost, divided by your turns.
+- **The totals and the chart** are of the races that the stewards have finished with, against the rival that you choose or all three. So are "the latest ten". Figures are added up first and rounded once, with halves going up.
+- **Clear the book** empties it for every rival and tab, for good. A race that's under way is entered when it ends.
+- **An entry that can't be read,** or whose turns break the rules, is left out and takes no number. The book says how many were. If the browser won't store an entry, the page says so and racing goes on.
+
 ## Limits
 
+- An unfinished race whose tab is closed isn't entered in the form book.
 - A reload loses any turns that the browser wouldn't store.
 - A saved race is checked against the rules as it's loaded, but someone who edits it can choose their own spins.
 - The letter keys need a Latin layout. The buttons work on any.

@@ -21,8 +21,8 @@ h2 { margin: 0; font-size: 1.3rem }
 
 .orders { display: grid; grid-template-columns: repeat(5, minmax(0, 1fr)); gap: 0.4rem }
 .order {
-  position: relative;
   display: grid;
+  grid-template-columns: 100%;
   justify-items: center;
   align-content: start;
   gap: 1px;
@@ -43,9 +43,13 @@ h2 { margin: 0; font-size: 1.3rem }
 .order:not([aria-disabled=true]):hover { transform: translateY(-2px) }
 .order:not([aria-disabled=true]):active { transform: translateY(2px) }
 
-kbd { position: absolute; top: 1.85rem; left: 0.4rem; padding: 0 0.3em; min-width: 1.4em; border: 1px solid #0003; color: #5c4a2c; background: none; box-shadow: none; font-size: 0.68rem }
+/* The figure is in the middle of the button, unless it has to make way for the key. */
+.beside-key { display: grid; grid-template-columns: minmax(max-content, 1fr) auto 1fr; align-items: center; width: 100% }
+.beside-key b { grid-column: 2 }
+kbd { justify-self: start; margin-right: 3px; padding: 0 0.3em; min-width: 1.4em; border: 1px solid #0003; color: #5c4a2c; background: none; box-shadow: none; font-size: 0.68rem }
 .kind, .warming { color: #5c4a2c; font-size: 0.78rem }
 b { font: 700 1.7rem/1.1 var(--font-heading) }
+.word { font-size: 1.3rem; line-height: 1.87rem }
 .odds { font-size: 0.84rem; font-weight: 600 }
 .risk { width: 84%; height: 5px; margin: 2px 0; border-radius: 3px; background: #0002; overflow: hidden }
 .risk i { display: block; height: 100%; background: var(--red) }
@@ -65,7 +69,7 @@ b { font: 700 1.7rem/1.1 var(--font-heading) }
   .orders { gap: 0.25rem }
   .order, .resting { min-height: 6.2rem }
   .order { padding: 0.3rem 1px 0.15rem }
-  b { font-size: 1.3rem }
+  b, .word { font-size: 1.3rem; line-height: 1.1 }
   .effect { padding: 0 1px }
   .kind, .odds, .effect { font-size: 0.68rem; font-weight: 400; line-height: 1.15 }
 }

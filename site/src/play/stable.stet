@@ -61,10 +61,9 @@ view OrderButton(field: Field, move: Move) {
     on.blur={game.look_away(move)}
   >
     <span class="sr-only">"{move.runner.label},"</span>
-    <kbd aria-hidden="true">{keys.key_for(move)}</kbd>
     match move.order {
       :stride(pressure) => <StrideFace field={field} move={move} pressure={pressure}/>
-      :vent => <VentFace field={field} runner={move.runner}/>
+      :vent => <VentFace field={field} move={move}/>
     }
   </button>
 }
@@ -74,9 +73,9 @@ view StrideFace(field: Field, move: Move, pressure: Pressure) {
   live is_finishing = field.after(move, false).horse(move.runner).is_home()
 
   <span class="kind">"Pressure {pressure}"</span>
-  <b>
-    if @is_finishing { "Home" } else { "+{@horse.stride(pressure)}" }
-  </b>
+  <BesideKey move={move}>
+    if @is_finishing { <b class="word">"Home"</b> } else { <b>"+{@horse.stride(pressure)}"</b> }
+  </BesideKey>
   <span class="odds">"{words.odds(field, move)} hiccup"</span>
   <span class="risk"><i style.width="{percent(field.risk(move))}%"></i></span>
   <span class="warming">"heat to {@horse.heat_after(pressure)}"</span>
@@ -90,16 +89,20 @@ view StrideFace(field: Field, move: Move, pressure: Pressure) {
   </span>
 }
 
+view BesideKey(move: Move, children: view()) {
+  <span class="beside-key"><kbd aria-hidden="true">{keys.key_for(move)}</kbd> children()</span>
+}
+
 view Warning(deed: Str, victim: Runner) {
   <span class.own={victim.side == :you}>"{deed} {victim.label}"</span>
 }
 
-view VentFace(field: Field, runner: Runner) {
-  live heat = field.horse(runner).heat
-  live blown = blown_aside(field, runner)
+view VentFace(field: Field, move: Move) {
+  live heat = field.horse(move.runner).heat
+  live blown = blown_aside(field, move.runner)
 
   <span class="kind">"Stand and"</span>
-  <b>"Vent"</b>
+  <BesideKey move={move}><b class="word">"Vent"</b></BesideKey>
   <span class="odds">"no risk"</span>
   <span class="risk"></span>
   <span class="warming">

@@ -1,5 +1,6 @@
 import test_tabs { BrowserTab, css }
 import ../helpers { clean, open_race, pressure, red }
+import ../review/review_screen { short_race }
 import ../rules/field { stride, vent }
 import ../rules/race { Race }
 import ../rules/turn { Slot, Turn, decide }
@@ -119,4 +120,16 @@ test "both warnings fit on their button, one above the other" {
   expect jostle.y + jostle.height <= kick.y + 0.1
     and kick.y + kick.height <= button.y + button.height
   expect not tab.overflows_horizontally(css(".order"))
+}
+
+test "no order's words run into its key, even when they're Home" {
+  tab = open_race(short_race()[..each(6, 16)].map(turn => turn))
+  expect tab.count(css(".order b", text: "Home")) > 0
+  for width in [1280, 761, 800, 1000, 1001, 1100, 1920] {
+    tab.resize(width, 800)
+    for key in tab.bounding_boxes(css(".order kbd")) {
+      words = tab.bounding_boxes(css(".order :is(b, .kind, .odds, .warming, .effect > span)"))
+      expect not words.any(box => box.overlaps(key))
+    }
+  }
 }

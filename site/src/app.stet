@@ -18,7 +18,7 @@ claim never uses Random except [wheel.spin]
 claim never uses wheel.spin except [game.take_turn]
 claim never uses game.take_turn except [game.choose, game.ride_for_rival]
 claim never uses Race.add except [game.take_turn, SavedRace.replay]
-claim never uses game.save except [game.start, game.take_turn]
+claim never uses game.save except [game.start, game.take_turn, game.adopt_old_race]
 
 // Sound off means silence, whichever handler or task wants to make a noise.
 claim before speaker.play(_) { sounds.is_on }

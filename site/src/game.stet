@@ -1,4 +1,5 @@
 // The race that's being run, and whose turn it is.
+import page
 import storage
 import ./background
 import ./rules/move { Move }
@@ -11,8 +12,10 @@ import ./track/playback { Playback }
 
 const thinking_time = 450ms
 
+var first_race = SavedRace { id: page.uuid() }
+
 // Each tab keeps its own race, so that two tabs never spin for the same turn.
-live kept = storage.slot("race", SavedRace {}, area: :tab)
+live kept = storage.slot("race", @first_race, area: :tab)
 
 // These follow what's kept, since Back can revive this page after another visit has raced on.
 pub live race = @kept.value.replay()
@@ -50,12 +53,23 @@ pub fn look_away(move: Move) {
 }
 
 pub fn start(chosen: Rival) {
-  save(SavedRace { rival: chosen })
+  save(SavedRace { rival: chosen, id: page.uuid() })
   @started = none
   @eyed = none
 }
 
 fn save(latest: SavedRace) { @kept.set(latest) }
+
+// A race that was saved before there was a form book gets its id as it's opened.
+task adopt_old_race {
+  run while @kept.value.id.is_empty()
+
+  claim before save(named) {
+    named.rival == old @kept.value.rival and named.turns == old @kept.value.turns
+  }
+
+  save(SavedRace { ..@kept.value, id: page.uuid() })
+}
 
 pub fn choose(move: Move) {
   claim take_turn.calls.size <= 1

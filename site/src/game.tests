@@ -1,5 +1,5 @@
 import json
-import test_tabs { BrowserTab, becomes_true, open_blank_tab, wait }
+import test_tabs { BrowserTab, becomes_true, open_blank_tab, open_tab, wait }
 import ./helpers { clean, open_race, pressure, saved_race }
 import ./rules/field { stride }
 import ./rules/move { Side }
@@ -68,4 +68,26 @@ test "all through a race, the rival that you picked plays the move that it decid
   theirs = run.turns.map(turn => turn.decision).filter(decision => decision.side() == :rival)
   expect theirs.size >= 8
   expect theirs.all(decision => picked.decide(decision.field) == some(decision))
+}
+
+test "a race keeps its id through turns and reloads, and a new one gets another" {
+  tab = open_tab("/")
+  tab.click(pressure("kettle", 1))
+  first = saved_race(tab).id
+  tab.reload()
+  wait(5s)
+  expect saved_race(tab).turns.size == 2 and saved_race(tab).id == first and first != ""
+  tab.click("New race")
+  tab.click("Race Mad Jack")
+  expect saved_race(tab).id != first and saved_race(tab).id != ""
+}
+
+test "a race from before the form book opens as it was, and is given an id once" {
+  tab = open_blank_tab()
+  tab.store(:tab, "race", `{"rival":"pym","turns":` + json.encode(warm_race()) + "}")
+  tab.visit("/")
+  adopted = saved_race(tab)
+  expect adopted.rival == :pym and adopted.turns == warm_race() and adopted.id != ""
+  tab.reload()
+  expect saved_race(tab) == adopted
 }

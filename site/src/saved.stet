@@ -6,11 +6,13 @@ import ./rules/rival { Rival }
 import ./rules/turn { Decision, Slot, Turn }
 
 pub data SavedTurn is Json { move: Move, slot: Slot }
-pub data SavedRace is Json { rival: Rival = :jack, turns: List<SavedTurn> = [] }
 
-pub fn SavedRace.of(rival: Rival, race: Race) -> SavedRace {
+// The id tells two races with the same turns apart. One from before the form book has none.
+pub data SavedRace is Json { rival: Rival = :jack, turns: List<SavedTurn> = [], id: Text = "" }
+
+pub fn SavedRace.of(rival: Rival, race: Race, id: Str = "") -> SavedRace {
   turns = race.turns.map(turn => SavedTurn { move: turn.decision.move, slot: turn.slot })
-  SavedRace { rival, turns }
+  SavedRace { rival, turns, id }
 }
 
 spec fn is_saved_as(turn: Turn, saved: SavedTurn) -> Bool {
@@ -44,13 +46,14 @@ pub fn SavedRace.plus(self, turn: Turn) -> SavedRace? {
   // It's still the same race, with every turn that it had.
   claim if result is some(longer) and @replay() returns race {
     longer.rival == @rival
+      and longer.id == @id
       and longer.turns.size == race.turns.size + 1
       and is_saved_as(turn, longer.turns[race.turns.size])
       and every i in 0..race.turns.size { longer.turns[i] == @turns[i] }
   }
 
   var race = @replay()
-  if race.add(turn) { SavedRace.of(@rival, race) } else { none }
+  if race.add(turn) { SavedRace.of(@rival, race, id: @id) } else { none }
 }
 
 // So a reload can't change a spin, or take one back.

@@ -5,7 +5,7 @@ import json
 def race(rival, pressure, count):
     """The first `count` turns of a race with no hiccups, which you win on the 15th."""
     runners = ["kettle", "cinder"] * 4 + ["piston", "rivet"] * 4
-    return {"rival": rival, "turns": [
+    return {"id": f"{rival}-{pressure}-{count}", "rival": rival, "turns": [
         {"move": {"runner": runner, "order": {"stride": pressure if i % 2 else 4}}, "slot": 19}
         for i, runner in enumerate(runners[:count])]}
 

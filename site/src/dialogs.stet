@@ -6,7 +6,11 @@ import ./rules/rival { Rival }
 pub view NewRaceDialog(on.close) {
   <dialog.Dialog aria-label="Choose a rival" on.close={on.close()}>
     <h2>"Choose a rival"</h2>
-    if game.is_under_way { <p>"This gives up the race that you’re in."</p> }
+    if game.is_under_way {
+      <p>
+        <strong>"This gives up the race that you’re in."</strong> " It goes in the form book as a loss."
+      </p>
+    }
     <div class="rivals">
       for rival in Rival.all key rival.name {
         <button

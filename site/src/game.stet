@@ -2,6 +2,7 @@
 import page
 import storage
 import ./background
+import ./book/shelf
 import ./rules/move { Move }
 import ./rules/rival { Rival }
 import ./rules/turn { Decision, Turn }
@@ -32,7 +33,11 @@ pub live field = @playback?.turn.decision.field else @race.field
 pub live turns_told = @race.turns.size - (if @playback?.is_spinning() else false { 1 } else { 0 })
 
 pub live winner = @field.winner()
-pub live is_under_way = @winner is none and not @race.turns.is_empty()
+
+// A race is over with its last spin, even while that's still being shown.
+live is_over = @race.field.winner() is not none
+pub live is_under_way = not @is_over and not @race.turns.is_empty()
+
 live is_waiting = @winner is none and @playback is none
 pub live is_your_turn = @is_waiting and @field.to_move == :you
 live is_rivals_turn = @is_waiting and @field.to_move == :rival
@@ -53,6 +58,7 @@ pub fn look_away(move: Move) {
 }
 
 pub fn start(chosen: Rival) {
+  if @is_under_way { shelf.enter(@kept.value) }
   save(SavedRace { rival: chosen, id: page.uuid() })
   @started = none
   @eyed = none
@@ -69,6 +75,9 @@ task adopt_old_race {
   }
 
   save(SavedRace { ..@kept.value, id: page.uuid() })
+
+  // If its id wasn't kept, each reload would enter it under another.
+  if @is_over and not @kept.has_failed { shelf.enter(@kept.value) }
 }
 
 pub fn choose(move: Move) {
@@ -97,6 +106,7 @@ fn take_turn(decision: Decision) {
 
   turn = wheel.spin(decision)
   save(@kept.value.plus(turn) else return)
+  if @is_over { shelf.enter(@kept.value) }
   show(turn)
 }
 

@@ -1,0 +1,33 @@
+// A race as the form book keeps it.
+import json { Json }
+import ../rules/move { orders }
+import ../rules/race { Race }
+import ../rules/rival { Rival }
+import ../rules/turn { Turn }
+import ../saved { SavedRace, SavedTurn }
+
+pub data Entry is Json { id: Text, rival: Rival, turns: List<SavedTurn>, ended: Moment }
+
+pub fn Entry.of(saved: SavedRace, ended: Moment) -> Entry {
+  claim result.id == saved.id and result.rival == saved.rival
+
+  // If a saved turn breaks the rules, the race was taken up from just before it.
+  turns = SavedRace.of(saved.rival, saved.replay()).turns
+  Entry { id: saved.id, rival: saved.rival, turns, ended }
+}
+
+fn Entry.replay(self) -> Race { SavedRace { turns: @turns }.replay() }
+
+// A duplicated tab has the same id, so its race shares this key until their turns differ.
+pub fn Entry.key(self) -> Text { "{@id}.{shorthand(@replay())}" }
+
+fn shorthand(race: Race) -> Text { race.turns.map(turn => in_short(turn)).join("") }
+
+fn in_short(turn: Turn) -> Text {
+  move = turn.decision.move
+  order = orders.find(move.order) else panic("every order is listed")
+
+  // With no risk the wheel isn't shown, so its slot doesn't make another turn.
+  slot = if turn.decision.risk() == 0 { 0 } else { turn.slot }
+  "{Int(move.runner)}{order}{slot.zero_pad(2)}"
+}

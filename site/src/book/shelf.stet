@@ -1,0 +1,36 @@
+// Where the form book is kept. Each race is a record of its own, so tabs can't undo each other.
+import json { Json }
+import storage
+import ./entry { Entry }
+import ../saved { SavedRace }
+
+live entries = storage.records<Entry>("form-book")
+
+// A record takes a moment to store. Until then the tab keeps it, so that a reload can't lose it.
+data Outbox is Json { entries: List<Entry> = [] }
+
+live outbox = storage.slot("unentered", Outbox {}, area: :tab, shows_notice: false)
+
+pub fn enter(race: SavedRace) {
+  ended = Entry.of(race, next_moment())
+  @outbox.set(Outbox { entries: @outbox.value.entries + [ended] })
+}
+
+// A race comes after those that are in the book, even if the clock has been put back.
+fn next_moment() -> Moment {
+  known = @entries.all.values() + @outbox.value.entries
+  latest = known.map(other => other.ended).max() else return Clock.now()
+  max(Clock.now(), latest + 1ms)
+}
+
+task empty_outbox {
+  run while not @outbox.value.entries.is_empty()
+  restart on @outbox.value
+
+  for waiting in copy @outbox.value.entries {
+    if not @entries.all.has(waiting.key()) { @entries.set(waiting.key(), waiting) }
+  }
+
+  await until @entries.is_saved
+  @outbox.set(Outbox {})
+}

@@ -1,5 +1,7 @@
 import icons { Icon }
 import widgets/shortcuts
+import ./book/book
+import ./book/book_screen { BookScreen }
 import ./dialogs { NewRaceDialog, RulesDialog }
 import ./game
 import ./keys
@@ -32,8 +34,13 @@ view Page() {
 
   // A key that's held down would otherwise give the same order on every turn.
   fn hear(key: KeyEvent) {
-    if @popup is not none or key.repeat { return }
+    if @popup is not none or book.is_open or key.repeat { return }
     if @listener.press(key, keys.commands) is some(move) { game.choose(move) }
+  }
+
+  fn leave_book() {
+    book.close()
+    Window.focus("form-book")
   }
 
   <div class="page dark" on.keydown={hear(event)}>
@@ -50,12 +57,17 @@ view Page() {
       <button class="ghost" aria-label="Rules" on.click={@popup = :rules}>
         <Icon name={icons.book_open}/><span class="wide-only">"Rules"</span>
       </button>
+      <button class="ghost" id="form-book" aria-label="Form book" on.click={book.open()}>
+        <Icon name={icons.chart_line}/><span class="wide-only">"Form book"</span>
+      </button>
       <button class="ghost" aria-label="New race" on.click={@popup = :new_race}>
         <Icon name={icons.flag}/><span class="wide-only">"New race"</span>
       </button>
     </header>
     <main>
-      if stewards.is_open {
+      if book.is_open {
+        <BookScreen on.leave={leave_book()}/>
+      } else if stewards.is_open {
         <ReviewScreen on.race_again={@popup = :new_race}/>
       } else {
         <RaceScreen on.race_again={@popup = :new_race}/>

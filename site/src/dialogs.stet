@@ -1,5 +1,6 @@
 // The dialogs for starting a race and for reading the rules.
 import widgets/dialog
+import ./book/book
 import ./game
 import ./rules/rival { Rival }
 
@@ -19,6 +20,7 @@ pub view NewRaceDialog(on.close) {
           autofocus={rival == game.rival}
           on.click={
             game.start(rival)
+            book.close()
             on.close()
           }
         >

@@ -1,6 +1,6 @@
 // The three races that the owner wrote out, and steps that the form book's tests share.
 import json
-import test_tabs { BrowserTab, open_blank_tab, wait }
+import test_tabs { BrowserTab, css, open_blank_tab, wait }
 import ../helpers { clean, pressure, red, saved_race }
 import ../rules/move { Move, Pressure, Runner }
 import ../rules/rival { Rival }
@@ -80,3 +80,24 @@ pub fn start_another(tab: BrowserTab, rival: Rival = :jack) {
   tab.click("New race")
   tab.click("Race {rival.label}")
 }
+
+// Runs A, B and C without asking the stewards, and starts B while A is still being shown.
+pub fn three_races() -> BrowserTab {
+  tab = quiet_tab()
+  run(tab, race_a())
+  expect not tab.is_visible("Ask the stewards")
+  start_another(tab, rival: :pym)
+  run(tab, race_b())
+  load(tab, race_c())
+  start_another(tab, rival: :engine)
+  tab
+}
+
+pub fn open_book(tab: BrowserTab) {
+  tab.click("Form book")
+  wait(100ms)
+}
+
+pub fn rows(tab: BrowserTab) -> List<Text> { tab.texts(css(".book tbody tr")) }
+
+pub const no_races = "No races here yet. Each one is entered when you finish it or give it up."

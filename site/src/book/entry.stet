@@ -18,6 +18,16 @@ pub fn Entry.of(saved: SavedRace, ended: Moment) -> Entry {
 
 fn Entry.replay(self) -> Race { SavedRace { turns: @turns }.replay() }
 
+// Returns none if there are no turns, or if any of them breaks the rules.
+pub fn Entry.race(self) -> Race? {
+  claim if SavedRace { turns: @turns }.replay() returns race {
+    result == if 0 < race.turns.size == @turns.size { some(race) } else { none }
+  }
+
+  race = @replay()
+  if 0 < race.turns.size == @turns.size { race } else { none }
+}
+
 // A duplicated tab has the same id, so its race shares this key until their turns differ.
 pub fn Entry.key(self) -> Text { "{@id}.{shorthand(@replay())}" }
 

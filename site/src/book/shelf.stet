@@ -2,9 +2,13 @@
 import json { Json }
 import storage
 import ./entry { Entry }
+import ./listing
 import ../saved { SavedRace }
 
 live entries = storage.records<Entry>("form-book")
+
+pub live is_loading = @entries.is_loading
+pub live lines = listing.lines(@entries.all)
 
 // A record takes a moment to store. Until then the tab keeps it, so that a reload can't lose it.
 data Outbox is Json { entries: List<Entry> = [] }

@@ -1,0 +1,6 @@
+// Whether the form book is open.
+pub var is_open = false
+
+pub fn open() { @is_open = true }
+
+pub fn close() { @is_open = false }

@@ -1,0 +1,42 @@
+import test_tabs { css, wait }
+import ./cases {
+  first_turns, load, no_races, open_book, quiet_tab, race_a, rows, run, start_another, three_races,
+}
+import ../helpers { saved_race }
+
+with test_tabs
+
+test "case 1: three races are listed newest first, and one with no turns adds nothing" {
+  set_time_limit(120s)
+  tab = three_races()
+  start_another(tab)
+  open_book(tab)
+  expect rows(tab) == ["3 Miss Pym Gave up", "2 Miss Pym Lost by 18", "1 Mad Jack Won by 17"]
+}
+
+test "keys give no orders in the book, and leaving it returns to the race" {
+  tab = quiet_tab()
+  load(tab, first_turns(race_a(), 2))
+  before = saved_race(tab)
+  open_book(tab)
+  expect tab.is_visible(no_races) and tab.is_focused(css(".book h2"))
+  tab.press("1")
+  tab.click("Back to the race")
+  expect saved_race(tab) == before and tab.is_visible("Your turn") and tab.is_focused("Form book")
+  tab.press("1")
+  expect saved_race(tab).turns.size == 3
+}
+
+test "leaving the book returns to the review, and a new race leaves both" {
+  set_time_limit(120s)
+  tab = quiet_tab()
+  load(tab, race_a())
+  tab.click("Ask the stewards")
+  open_book(tab)
+  wait(1s)
+  tab.click("Back to the review")
+  expect tab.texts(css(".review h2")) == ["More lucky than clever"]
+  open_book(tab)
+  start_another(tab)
+  expect tab.is_visible("Your turn")
+}

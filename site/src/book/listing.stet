@@ -1,0 +1,34 @@
+// The form book's races, in order.
+import ./entry { Entry }
+import ../rules/field { Field }
+import ../rules/rival { Rival }
+
+pub type Ending = won(lengths: Int) | lost(lengths: Int) | gave_up
+
+fn ending_of(field: Field) -> Ending {
+  match field.winner() {
+    some(:you) => :won(field.lead(:you))
+    some(:rival) => :lost(field.lead(:rival))
+    none => :gave_up
+  }
+}
+
+pub data Line { key: Text, ended: Moment, rival: Rival, ending: Ending }
+
+fn line_for(key: Str, stored: Entry) -> Line? {
+  race = try stored.race()
+  Line { key, ended: stored.ended, rival: stored.rival, ending: ending_of(race.field) }
+}
+
+pub data Numbered { number: Int, line: Line }
+
+// Oldest first. Keys settle a tie, so that every tab has the same order.
+pub fn lines(entries: Map<Text, Entry>) -> List<Numbered> {
+  var found = List<Line>()
+  for key, stored in entries {
+    if line_for(key, stored) is some(line) { found.push(line) }
+  }
+
+  found.sort_by(line => (line.ended, line.key[..]))
+  List.filled_by(found.size, i => Numbered { number: i + 1, line: found[i] })
+}

@@ -1,0 +1,35 @@
+// The form book's rows, newest first.
+import fields
+import extra/data_table
+import ./listing { Ending, Numbered }
+
+data Row { key: Text, number: Int, rival: Text, result: Text }
+
+Row is fields.Fields
+
+const columns: List<data_table.Column> = [
+  data_table.column("number", "Race", sortable: false),
+  data_table.column("rival", "Rival", sortable: false, cell_class: "card-top"),
+  data_table.column("result", "Result", sortable: false, cell_class: "card-top"),
+]
+
+fn in_words(ending: Ending) -> Text {
+  match ending {
+    :won(lengths) => "Won by {lengths}"
+    :lost(lengths) => "Lost by {lengths}"
+    :gave_up => "Gave up"
+  }
+}
+
+fn row_for(race: Numbered) -> Row {
+  line = race.line
+  Row { key: line.key, number: race.number, rival: line.rival.label, result: in_words(line.ending) }
+}
+
+pub view RaceTable(races: List<Numbered>) {
+  live rows = races.reversed().map(race => row_for(race))
+  live table = data_table.table(@rows, row => row.key, columns)
+
+  <data_table.Table table={@table} label="Races"/>
+  <data_table.Footer table={@table} label="Pages of races"/>
+}

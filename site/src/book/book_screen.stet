@@ -1,4 +1,5 @@
 // The form book: every race that you've finished or given up.
+import ./clerk
 import ./race_table { RaceTable }
 import ./shelf
 import ../review/stewards

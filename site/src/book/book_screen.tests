@@ -1,6 +1,7 @@
 import test_tabs { css, wait }
 import ./cases {
-  first_turns, load, no_races, open_book, quiet_tab, race_a, rows, run, start_another, three_races,
+  await_stewards, first_turns, load, no_races, open_book, quiet_tab, race_a, rows, run,
+  start_another, three_races,
 }
 import ../helpers { saved_race }
 
@@ -11,7 +12,25 @@ test "case 1: three races are listed newest first, and one with no turns adds no
   tab = three_races()
   start_another(tab)
   open_book(tab)
-  expect rows(tab) == ["3 Miss Pym Gave up", "2 Miss Pym Lost by 18", "1 Mad Jack Won by 17"]
+  expect rows(tab) == [
+    "3 Miss Pym Gave up −0.7 +2.6 0.80",
+    "2 Miss Pym Lost by 18 −6.0 −11.4 0.67",
+    "1 Mad Jack Won by 17 +5.3 +10.8 0.54",
+  ]
+}
+
+test "a row waits for the stewards, and then keeps their figures through a reload" {
+  set_time_limit(120s)
+  tab = quiet_tab()
+  load(tab, race_a())
+  start_another(tab)
+  tab.click("Form book")
+  expect rows(tab) == ["1 Mad Jack Won by 17 Stewards conferring…"]
+  await_stewards(tab)
+  tab.reload()
+  wait(100ms)
+  tab.click("Form book")
+  expect rows(tab) == ["1 Mad Jack Won by 17 +5.3 +10.8 0.54"]
 }
 
 test "keys give no orders in the book, and leaving it returns to the race" {

@@ -1,6 +1,6 @@
 // The three races that the owner wrote out, and steps that the form book's tests share.
 import json
-import test_tabs { BrowserTab, css, open_blank_tab, wait }
+import test_tabs { BrowserTab, becomes_true, css, open_blank_tab, wait }
 import ../helpers { clean, pressure, red, saved_race }
 import ../rules/move { Move, Pressure, Runner }
 import ../rules/rival { Rival }
@@ -95,7 +95,12 @@ pub fn three_races() -> BrowserTab {
 
 pub fn open_book(tab: BrowserTab) {
   tab.click("Form book")
+  await_stewards(tab)
+}
+
+pub fn await_stewards(tab: BrowserTab) {
   wait(100ms)
+  expect becomes_true(60s, () => not tab.has_text(css("main"), "conferring"))
 }
 
 pub fn rows(tab: BrowserTab) -> List<Text> { tab.texts(css(".book tbody tr")) }

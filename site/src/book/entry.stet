@@ -1,12 +1,21 @@
 // A race as the form book keeps it.
+import crc
 import json { Json }
+import ./tally { Tally }
 import ../rules/move { orders }
 import ../rules/race { Race }
+import ../rules/review { Note }
 import ../rules/rival { Rival }
 import ../rules/turn { Turn }
 import ../saved { SavedRace, SavedTurn }
 
-pub data Entry is Json { id: Text, rival: Rival, turns: List<SavedTurn>, ended: Moment }
+pub data Entry is Json {
+  id: Text,
+  rival: Rival,
+  turns: List<SavedTurn>,
+  ended: Moment,
+  findings: Findings? = none,
+}
 
 pub fn Entry.of(saved: SavedRace, ended: Moment) -> Entry {
   claim result.id == saved.id and result.rival == saved.rival
@@ -29,9 +38,9 @@ pub fn Entry.race(self) -> Race? {
 }
 
 // A duplicated tab has the same id, so its race shares this key until their turns differ.
-pub fn Entry.key(self) -> Text { "{@id}.{shorthand(@replay())}" }
+pub fn Entry.key(self) -> Text { "{@id}.{shorthand(@replay().turns)}" }
 
-fn shorthand(race: Race) -> Text { race.turns.map(turn => in_short(turn)).join("") }
+fn shorthand(turns: [Turn]) -> Text { turns.map(turn => in_short(turn)).join("") }
 
 fn in_short(turn: Turn) -> Text {
   move = turn.decision.move
@@ -40,4 +49,26 @@ fn in_short(turn: Turn) -> Text {
   // With no risk the wheel isn't shown, so its slot doesn't make another turn.
   slot = if turn.decision.risk() == 0 { 0 } else { turn.slot }
   "{Int(move.runner)}{order}{slot.zero_pad(2)}"
+}
+
+// A review takes too long to repeat for every row, so its figures are kept. The seal ties them to
+// their turns, and if either is damaged the race is reviewed again.
+pub type Findings { tally: Tally, seal: u32 }
+
+pub Findings is Json
+
+// Raise this whenever the grading changes, so that every race is reviewed again.
+const grading_edition = 1
+
+fn seal_on(turns: [Turn], tally: Tally) -> u32 {
+  crc.crc32(0, "{grading_edition} {shorthand(turns)} {json.encode(tally)}")
+}
+
+pub fn Findings.of(notes: [Note]) -> Findings {
+  tally = Tally.of(notes)
+  Findings { tally, seal: seal_on(notes.map(note => note.turn), tally) }
+}
+
+pub fn Findings.tally_for(self, race: Race) -> Tally? {
+  if @seal == seal_on(race.turns, @tally) { @tally } else { none }
 }

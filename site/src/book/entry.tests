@@ -1,4 +1,5 @@
 import ./cases { first_turns, race_a, race_c }
+import ./tally { notes_on }
 import ../helpers { clean, red }
 import ../rules/field { stride }
 
@@ -24,4 +25,13 @@ test "a spin that's never shown doesn't make another turn" {
 test "a race that was taken up from before a bad turn is entered without it" {
   saved = SavedRace { ..race_c(), turns: race_c().turns + [clean(stride(:rivet, 1))] }
   expect Entry.of(saved, Clock.now()).turns == race_c().turns
+}
+
+test "findings hold for their own turns, until a figure is damaged" {
+  findings = Findings.of(notes_on(race_c()))
+  stored = json.decode<Findings>(json.encode(findings))
+  expect stored.tally_for(race_c().replay()) == some(findings.tally)
+  expect stored.tally_for(first_turns(race_c(), 5).replay()) is none
+  damaged = Findings { ..stored, tally: Tally { ..stored.tally, luck: 27 } }
+  expect damaged.tally_for(race_c().replay()) is none
 }

@@ -1,5 +1,6 @@
 // The form book's races, in order.
 import ./entry { Entry }
+import ./tally { Tally }
 import ../rules/field { Field }
 import ../rules/rival { Rival }
 
@@ -13,11 +14,13 @@ fn ending_of(field: Field) -> Ending {
   }
 }
 
-pub data Line { key: Text, ended: Moment, rival: Rival, ending: Ending }
+// It has no tally until the stewards have finished with the race.
+pub data Line { key: Text, ended: Moment, rival: Rival, ending: Ending, tally: Tally? }
 
 fn line_for(key: Str, stored: Entry) -> Line? {
   race = try stored.race()
-  Line { key, ended: stored.ended, rival: stored.rival, ending: ending_of(race.field) }
+  tally = stored.findings?.tally_for(race)
+  Line { key, ended: stored.ended, rival: stored.rival, ending: ending_of(race.field), tally }
 }
 
 pub data Numbered { number: Int, line: Line }

@@ -2,8 +2,17 @@
 import fields
 import extra/data_table
 import ./listing { Ending, Numbered }
+import ../review/figures { signed, two_places }
 
-data Row { key: Text, number: Int, rival: Text, result: Text }
+data Row {
+  key: Text,
+  number: Int,
+  rival: Text,
+  result: Text,
+  judgment: Text,
+  luck: Text,
+  given_away: Text,
+}
 
 Row is fields.Fields
 
@@ -11,7 +20,14 @@ const columns: List<data_table.Column> = [
   data_table.column("number", "Race", sortable: false),
   data_table.column("rival", "Rival", sortable: false, cell_class: "card-top"),
   data_table.column("result", "Result", sortable: false, cell_class: "card-top"),
+  figure("judgment", "Judgment"),
+  figure("luck", "Luck"),
+  figure("given_away", "Given away"),
 ]
+
+fn figure(field: Str, label: Str) -> data_table.Column {
+  data_table.column(field, label, sortable: false, numeric: true, cell_class: "figure")
+}
 
 fn in_words(ending: Ending) -> Text {
   match ending {
@@ -23,7 +39,15 @@ fn in_words(ending: Ending) -> Text {
 
 fn row_for(race: Numbered) -> Row {
   line = race.line
-  Row { key: line.key, number: race.number, rival: line.rival.label, result: in_words(line.ending) }
+  Row {
+    key: line.key,
+    number: race.number,
+    rival: line.rival.label,
+    result: in_words(line.ending),
+    judgment: line.tally.map(tally => signed(tally.judgment)) else "Stewards conferring…",
+    luck: line.tally.map(tally => signed(tally.luck)) else "",
+    given_away: line.tally.map(tally => two_places(tally.given_away())) else "",
+  }
 }
 
 pub view RaceTable(races: List<Numbered>) {

@@ -1,14 +1,21 @@
 // Where the form book is kept. Each race is a record of its own, so tabs can't undo each other.
 import json { Json }
 import storage
-import ./entry { Entry }
+import ./entry { Entry, Findings }
 import ./listing
+import ../rules/race { Race }
 import ../saved { SavedRace }
 
 live entries = storage.records<Entry>("form-book")
 
 pub live is_loading = @entries.is_loading
 pub live lines = listing.lines(@entries.all)
+
+pub fn race(key: Str) -> Race? { @entries.all.get(key)?.race() }
+
+pub fn record(key: Str, findings: Findings) {
+  @entries.change(key, stored => stored.findings = findings)
+}
 
 // A record takes a moment to store. Until then the tab keeps it, so that a reload can't lose it.
 data Outbox is Json { entries: List<Entry> = [] }

@@ -2,6 +2,7 @@
 import ../background
 import ../game
 import ../rules/review { Note }
+import ../rules/turn { Turn }
 
 pub var notes: List<Note> = []
 var is_asked_for = false
@@ -24,9 +25,15 @@ task confer {
   restart on game.race
 
   for turn in copy game.race.turns {
-    note = await background.run(() => Note(turn))
+    note = await note_on(turn)
     @notes.push(note)
   }
+}
+
+// The form book asks about this tab's race too, and needn't have it searched twice.
+pub fn note_on(turn: Turn) -> Note {
+  if @notes.first_where(note => note.turn == turn) is some(known) { return known }
+  await background.run(() => Note(turn))
 }
 
 pub fn open() { @is_asked_for = true }

@@ -1,0 +1,13 @@
+import ./cases { race_a, race_b, race_c }
+import ../saved { SavedRace }
+
+pub fn notes_on(race: SavedRace) -> List<Note> { race.replay().turns.map(turn => Note(turn)) }
+
+// If a change to the grading moves these, raise `grading_edition` in entry.stet.
+test "your choices cost what the owner says, and a lead that's given up is a loss" {
+  set_time_limit(120s)
+  tallies = [race_a(), race_b(), race_c()].map(race => Tally.of(notes_on(race)))
+  expect tallies.map(tally => (tally.turns, tally.cost)) == [(9, 49), (10, 67), (3, 24)]
+  expect tallies.map(tally => (tally.wins, tally.losses, tally.margin))
+    == [(1, 0, 170), (0, 1, -180), (0, 1, 50)]
+}

@@ -1,25 +1,60 @@
 // The form book: every race that you've finished or given up.
+import ./book
 import ./clerk
+import ./listing
 import ./race_table { RaceTable }
 import ./shelf
+import ./totals { Totals }
 import ../review/stewards
+import ../rules/rival { Rival }
 
 pub view BookScreen(on.leave) {
   <div class="book">
     <header>
       <h2 tabindex="-1" autofocus>"Form book"</h2>
+      <RivalChoice/>
       <button class="primary" on.click={on.leave()}>
         if stewards.is_open { "Back to the review" } else { "Back to the race" }
       </button>
     </header>
     if shelf.is_loading {
       <p class="panel blank" role="status">"Opening the book…"</p>
-    } else if shelf.lines.is_empty() {
+    } else if book.races.is_empty() {
       <p class="panel blank">
         "No races here yet. Each one is entered when you finish it or give it up."
       </p>
     } else {
-      <section class="panel" aria-label="The races"><RaceTable races={shelf.lines}/></section>
+      <Form/>
+      <section class="panel whole" aria-label="The races">
+        <RaceTable races={book.races} key={book.rival?.name else "all"}/>
+      </section>
     }
   </div>
+}
+
+view RivalChoice() {
+  <div class="segmented" role="group" aria-label="Rival">
+    <button aria-pressed={book.rival is none} on.click={book.choose_rival(none)}>
+      "All rivals"
+    </button>
+    for rival in Rival.all key rival.name {
+      <button aria-pressed={book.rival == some(rival)} on.click={book.choose_rival(rival)}>
+        {rival.label}
+      </button>
+    }
+  </div>
+}
+
+view Form() {
+  live tallies = listing.tallies(book.races)
+  live awaited = book.races.size - @tallies.size
+
+  if not @tallies.is_empty() {
+    <section class="panel" aria-label="The totals"><Totals tallies={@tallies}/></section>
+  }
+  if @awaited > 0 {
+    <p class="aside whole">
+      "The stewards are conferring on {@awaited.with_noun("race", "races")}, which the totals and the chart leave out for now."
+    </p>
+  }
 }

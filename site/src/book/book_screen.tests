@@ -1,7 +1,7 @@
 import test_tabs { css, wait }
 import ./cases {
-  await_stewards, first_turns, load, no_races, open_book, quiet_tab, race_a, rows, run,
-  start_another, three_races,
+  await_stewards, first_turns, load, no_races, open_book, quiet_tab, race_a, race_b, race_c, rows,
+  run, start_another, three_races, totals,
 }
 import ../helpers { saved_race }
 
@@ -17,6 +17,48 @@ test "case 1: three races are listed newest first, and one with no turns adds no
     "2 Miss Pym Lost by 18 −6.0 −11.4 0.67",
     "1 Mad Jack Won by 17 +5.3 +10.8 0.54",
   ]
+  expect totals(tab)
+    == ["1 won, 2 lost", "−1.4", "+2.0", "+3.4", "+4.0", "6, with 9.0 expected", "0.64"]
+}
+
+test "case 2: the choice of rival governs the book, and races keep their numbers" {
+  set_time_limit(120s)
+  tab = three_races()
+  open_book(tab)
+  tab.click("Miss Pym")
+  expect rows(tab) == ["3 Miss Pym Gave up −0.7 +2.6 0.80", "2 Miss Pym Lost by 18 −6.0 −11.4 0.67"]
+  expect totals(tab)
+    == ["0 won, 2 lost", "−6.7", "−8.8", "+2.5", "−13.0", "5, with 5.0 expected", "0.70"]
+  tab.click("The Engine")
+  expect tab.is_visible(no_races) and rows(tab).is_empty() and totals(tab).is_empty()
+  tab.click("All rivals")
+  expect rows(tab).size == 3
+}
+
+test "case 6: the latest ten races get a figure of their own once there are more than ten" {
+  set_time_limit(240s)
+  tab = quiet_tab()
+  load(tab, race_b())
+  for _ in 0..10 { load(tab, race_a()) }
+  open_book(tab)
+  expect rows(tab).size == 11 and totals(tab)[6..] == ["0.56", "0.54"]
+  tab.click("Mad Jack")
+  expect rows(tab).size == 10 and totals(tab)[6..] == ["0.54"]
+}
+
+test "the totals leave out a race until the stewards have finished with it" {
+  set_time_limit(120s)
+  tab = quiet_tab()
+  load(tab, race_a())
+  open_book(tab)
+  load(tab, race_c())
+  start_another(tab)
+  tab.click("Form book")
+  expect rows(tab)[0] == "2 Miss Pym Gave up Stewards conferring…"
+  expect totals(tab)
+    == ["1 won, 0 lost", "+5.3", "+10.8", "+0.9", "+17.0", "1, with 4.1 expected", "0.54"]
+  await_stewards(tab)
+  expect totals(tab)[..3] == ["1 won, 1 lost", "+4.6", "+13.4"]
 }
 
 test "a row waits for the stewards, and then keeps their figures through a reload" {

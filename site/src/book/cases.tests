@@ -105,4 +105,7 @@ pub fn await_stewards(tab: BrowserTab) {
 
 pub fn rows(tab: BrowserTab) -> List<Text> { tab.texts(css(".book tbody tr")) }
 
+// Races, judgment, luck, Unforeseen, margin, hiccups, and then what was given away.
+pub fn totals(tab: BrowserTab) -> List<Text> { tab.texts(css(".totals dd")) }
+
 pub const no_races = "No races here yet. Each one is entered when you finish it or give it up."

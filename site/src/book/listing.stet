@@ -35,3 +35,10 @@ pub fn lines(entries: Map<Text, Entry>) -> List<Numbered> {
   found.sort_by(line => (line.ended, line.key[..]))
   List.filled_by(found.size, i => Numbered { number: i + 1, line: found[i] })
 }
+
+// With no rival, it's all of them.
+pub fn against(races: [Numbered], rival: Rival?) -> List<Numbered> {
+  races.filter(race => rival is none or rival == some(race.line.rival))
+}
+
+pub fn tallies(races: [Numbered]) -> List<Tally> { races.filter_map(race => race.line.tally) }

@@ -1,5 +1,6 @@
 // The form book's figures for one race, or for several added together. None has been rounded.
 import json { Json }
+import ../rules/horse { slot_count }
 import ../rules/review { Note, ledger }
 import ../rules/rounding { divide_rounded }
 import ../rules/search { Tenths }
@@ -41,4 +42,27 @@ pub fn Tally.given_away(self) -> Int {
   require @turns > 0
 
   divide_rounded(10 * @cost, @turns)
+}
+
+pub fn Tally.tenths_of_hiccups_due(self) -> Int { divide_rounded(10 * @red_slots, slot_count) }
+
+pub fn Tally.unforeseen(self) -> Tenths { @margin - @judgment - @luck }
+
+pub fn total(tallies: [Tally]) -> Tally {
+  Tally {
+    wins: tallies.sum(tally => tally.wins),
+    losses: tallies.sum(tally => tally.losses),
+    judgment: tallies.sum(tally => tally.judgment),
+    luck: tallies.sum(tally => tally.luck),
+    margin: tallies.sum(tally => tally.margin),
+    turns: tallies.sum(tally => tally.turns),
+    cost: tallies.sum(tally => tally.cost),
+    hiccups: tallies.sum(tally => tally.hiccups),
+    red_slots: tallies.sum(tally => tally.red_slots),
+  }
+}
+
+// The tallies are oldest first. With ten or fewer, this would only repeat their total.
+pub fn latest_ten(tallies: [Tally]) -> Tally? {
+  if tallies.size > 10 { total(tallies[tallies.size - 10..]) } else { none }
 }

@@ -11,3 +11,10 @@ test "your choices cost what the owner says, and a lead that's given up is a los
   expect tallies.map(tally => (tally.wins, tally.losses, tally.margin))
     == [(1, 0, 170), (0, 1, -180), (0, 1, 50)]
 }
+
+test "a half goes up, and nothing is rounded before it's added" {
+  one = Tally { ..total([]), turns: 4, cost: 1, red_slots: 1 }
+  expect (one.given_away(), one.tenths_of_hiccups_due()) == (3, 1)
+  expect total([one, one]).tenths_of_hiccups_due() == 1
+  expect total([one, Tally { ..one, turns: 1, cost: 10 }]).given_away() == 22
+}

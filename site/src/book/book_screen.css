@@ -1,4 +1,5 @@
-.book { display: grid; grid-template-columns: minmax(0, 1fr); gap: 0.75rem; margin-top: 1rem }
+.book { display: grid; grid-template-columns: minmax(0, 1fr) 23rem; gap: 0.75rem; margin-top: 1rem }
+header, .whole { grid-column: 1 / -1 }
 header { display: flex; flex-wrap: wrap; align-items: center; justify-content: space-between; gap: 0.5rem 1rem }
 h2 { margin: 0 auto 0 0; color: var(--brass); font-size: clamp(1.6rem, 4vw, 2.3rem); line-height: 1.15; outline: none }
 .aside { margin: 0; color: var(--faint) }
@@ -6,5 +7,6 @@ h2 { margin: 0 auto 0 0; color: var(--brass); font-size: clamp(1.6rem, 4vw, 2.3r
 .panel.blank { padding: 3rem 1rem; color: var(--faint); font-size: 1.1rem; text-align: center }
 
 @media (max-width: 1000px) {
+  .book { grid-template-columns: minmax(0, 1fr) }
   .panel { padding: 0.6rem }
 }

@@ -1,6 +1,7 @@
 // The form book: every race that you've finished or given up.
 import ./book
 import ./clerk
+import ./form_chart { FormChart }
 import ./listing
 import ./race_table { RaceTable }
 import ./shelf
@@ -12,22 +13,19 @@ pub view BookScreen(on.leave) {
   <div class="book">
     <header>
       <h2 tabindex="-1" autofocus>"Form book"</h2>
-      <RivalChoice/>
       <button class="primary" on.click={on.leave()}>
         if stewards.is_open { "Back to the review" } else { "Back to the race" }
       </button>
     </header>
+    <div class="whole"><RivalChoice/></div>
     if shelf.is_loading {
-      <p class="panel blank" role="status">"Opening the book…"</p>
+      <p class="panel blank whole" role="status">"Opening the book…"</p>
     } else if book.races.is_empty() {
-      <p class="panel blank">
+      <p class="panel blank whole">
         "No races here yet. Each one is entered when you finish it or give it up."
       </p>
     } else {
       <Form/>
-      <section class="panel whole" aria-label="The races">
-        <RaceTable races={book.races} key={book.rival?.name else "all"}/>
-      </section>
     }
   </div>
 }
@@ -49,9 +47,11 @@ view Form() {
   live tallies = listing.tallies(book.races)
   live awaited = book.races.size - @tallies.size
 
-  if not @tallies.is_empty() {
-    <section class="panel" aria-label="The totals"><Totals tallies={@tallies}/></section>
-  }
+  <section class="panel" aria-label="The chart"><FormChart races={book.races}/></section>
+  <section class="panel" aria-label="The totals"><Totals tallies={@tallies}/></section>
+  <section class="panel whole" aria-label="The races">
+    <RaceTable races={book.races} key={book.rival?.name else "all"}/>
+  </section>
   if @awaited > 0 {
     <p class="aside whole">
       "The stewards are conferring on {@awaited.with_noun("race", "races")}, which the totals and the chart leave out for now."

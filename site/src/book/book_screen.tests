@@ -4,6 +4,7 @@ import ./cases {
   run, start_another, three_races, totals,
 }
 import ../helpers { saved_race }
+import ../review/chart { read_line }
 
 with test_tabs
 
@@ -19,6 +20,8 @@ test "case 1: three races are listed newest first, and one with no turns adds no
   ]
   expect totals(tab)
     == ["1 won, 2 lost", "−1.4", "+2.0", "+3.4", "+4.0", "6, with 9.0 expected", "0.64"]
+  expect read_line(tab, "judgment") == [0, 53, -7, -14]
+  expect read_line(tab, "luck") == [0, 108, -6, 20]
 }
 
 test "case 2: the choice of rival governs the book, and races keep their numbers" {
@@ -29,6 +32,8 @@ test "case 2: the choice of rival governs the book, and races keep their numbers
   expect rows(tab) == ["3 Miss Pym Gave up −0.7 +2.6 0.80", "2 Miss Pym Lost by 18 −6.0 −11.4 0.67"]
   expect totals(tab)
     == ["0 won, 2 lost", "−6.7", "−8.8", "+2.5", "−13.0", "5, with 5.0 expected", "0.70"]
+  expect read_line(tab, "judgment") == [0, -60, -67]
+  expect tab.texts(css(".chart .count")) == ["Race", "2", "3"]
   tab.click("The Engine")
   expect tab.is_visible(no_races) and rows(tab).is_empty() and totals(tab).is_empty()
   tab.click("All rivals")
@@ -46,7 +51,7 @@ test "case 6: the latest ten races get a figure of their own once there are more
   expect rows(tab).size == 10 and totals(tab)[6..] == ["0.54"]
 }
 
-test "the totals leave out a race until the stewards have finished with it" {
+test "the totals and the chart leave out a race until the stewards have finished with it" {
   set_time_limit(120s)
   tab = quiet_tab()
   load(tab, race_a())
@@ -57,6 +62,7 @@ test "the totals leave out a race until the stewards have finished with it" {
   expect rows(tab)[0] == "2 Miss Pym Gave up Stewards conferring…"
   expect totals(tab)
     == ["1 won, 0 lost", "+5.3", "+10.8", "+0.9", "+17.0", "1, with 4.1 expected", "0.54"]
+  expect read_line(tab, "luck") == [0, 108]
   await_stewards(tab)
   expect totals(tab)[..3] == ["1 won, 1 lost", "+4.6", "+13.4"]
 }
@@ -68,6 +74,7 @@ test "a row waits for the stewards, and then keeps their figures through a reloa
   start_another(tab)
   tab.click("Form book")
   expect rows(tab) == ["1 Mad Jack Won by 17 Stewards conferring…"]
+  expect totals(tab) == ["0 won, 0 lost", "0.0", "0.0", "0.0", "0.0", "0, with 0.0 expected", "–"]
   await_stewards(tab)
   tab.reload()
   wait(100ms)

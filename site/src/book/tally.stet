@@ -1,7 +1,7 @@
 // The form book's figures for one race, or for several added together. None has been rounded.
 import json { Json }
 import ../rules/horse { slot_count }
-import ../rules/review { Note, ledger }
+import ../rules/review { Gains, Note, ledger }
 import ../rules/rounding { divide_rounded }
 import ../rules/search { Tenths }
 import ../rules/verdict { form }
@@ -65,4 +65,17 @@ pub fn total(tallies: [Tally]) -> Tally {
 // The tallies are oldest first. With ten or fewer, this would only repeat their total.
 pub fn latest_ten(tallies: [Tally]) -> Tally? {
   if tallies.size > 10 { total(tallies[tallies.size - 10..]) } else { none }
+}
+
+// The chart's points: zero, and then the totals after each race.
+pub fn running_totals(tallies: [Tally]) -> List<Gains> {
+  var so_far = Gains {}
+  var points: List<Gains> = [so_far]
+  for tally in tallies {
+    so_far.judgment += tally.judgment
+    so_far.luck += tally.luck
+    points.push(so_far)
+  }
+
+  points
 }

@@ -7,7 +7,7 @@ with test_tabs
 fn number(text: Text?) -> F64 { (text else "").to_float() else panic("that isn't a number") }
 
 // Reads a line off the chart in tenths, by the labels on its axis.
-fn read_line(tab: BrowserTab, line: Str) -> List<Int> {
+pub fn read_line(tab: BrowserTab, line: Str) -> List<Int> {
   top_label = tab.texts(css(".chart .amount")).last() else panic("the axis has labels")
   top = number(tab.attribute(css(".chart .amount", text: top_label), "y")) - 4.0
   zero = number(tab.attribute(css(".chart .zero"), "y1"))

@@ -18,6 +18,8 @@ pub fn Scale.around(values: [Tenths]) -> Scale {
 fn round_step(least: Tenths) -> Tenths {
   claim result > 0
 
+  // A form book can run to thousands of lengths.
+  if least > 500 { return 10 * round_step(least.ceil_div(10)) }
   if least <= 10 { 10 } else if least <= 20 { 20 } else { least.ceil_div(50) * 50 }
 }
 
@@ -26,3 +28,4 @@ pub fn Scale.share(self, value: Tenths) -> F64 { F64(value - @low) / F64(@high -
 
 expect Scale.around([]) == Scale { low: 0, high: 10, step: 10 }
 expect Scale.around([-31, 174]) == Scale { low: -50, high: 200, step: 50 }
+expect Scale.around([-31, 54_000]) == Scale { low: -10_000, high: 60_000, step: 10_000 }

@@ -3,6 +3,7 @@ import ./book
 import ./clerk
 import ./form_chart { FormChart }
 import ./listing
+import ./old_review { OldReview }
 import ./race_table { RaceTable }
 import ./shelf
 import ./totals { Totals }
@@ -10,6 +11,24 @@ import ../review/stewards
 import ../rules/rival { Rival }
 
 pub view BookScreen(on.leave) {
+  fn return_to_row(number: Int) {
+    book.open()
+    Window.focus("race-{number}")
+  }
+
+  if book.opened is some(opened) and shelf.race(opened.line.key) is some(race) {
+    <OldReview
+      key={opened.line.key}
+      race={race}
+      rival={opened.line.rival}
+      on.back={return_to_row(opened.number)}
+    />
+  } else {
+    <Races on.leave={on.leave()}/>
+  }
+}
+
+view Races(on.leave) {
   <div class="book">
     <header>
       <h2 tabindex="-1" autofocus>"Form book"</h2>
@@ -50,7 +69,7 @@ view Form() {
   <section class="panel" aria-label="The chart"><FormChart races={book.races}/></section>
   <section class="panel" aria-label="The totals"><Totals tallies={@tallies}/></section>
   <section class="panel whole" aria-label="The races">
-    <RaceTable races={book.races} key={book.rival?.name else "all"}/>
+    <RaceTable/>
   </section>
   if @awaited > 0 {
     <p class="aside whole">

@@ -14,9 +14,9 @@ test "case 1: three races are listed newest first, and one with no turns adds no
   start_another(tab)
   open_book(tab)
   expect rows(tab) == [
-    "3 Miss Pym Gave up −0.7 +2.6 0.80",
-    "2 Miss Pym Lost by 18 −6.0 −11.4 0.67",
-    "1 Mad Jack Won by 17 +5.3 +10.8 0.54",
+    "Race 3 Miss Pym Gave up −0.7 +2.6 0.80",
+    "Race 2 Miss Pym Lost by 18 −6.0 −11.4 0.67",
+    "Race 1 Mad Jack Won by 17 +5.3 +10.8 0.54",
   ]
   expect totals(tab)
     == ["1 won, 2 lost", "−1.4", "+2.0", "+3.4", "+4.0", "6, with 9.0 expected", "0.64"]
@@ -29,7 +29,8 @@ test "case 2: the choice of rival governs the book, and races keep their numbers
   tab = three_races()
   open_book(tab)
   tab.click("Miss Pym")
-  expect rows(tab) == ["3 Miss Pym Gave up −0.7 +2.6 0.80", "2 Miss Pym Lost by 18 −6.0 −11.4 0.67"]
+  expect rows(tab)
+    == ["Race 3 Miss Pym Gave up −0.7 +2.6 0.80", "Race 2 Miss Pym Lost by 18 −6.0 −11.4 0.67"]
   expect totals(tab)
     == ["0 won, 2 lost", "−6.7", "−8.8", "+2.5", "−13.0", "5, with 5.0 expected", "0.70"]
   expect read_line(tab, "judgment") == [0, -60, -67]
@@ -59,7 +60,7 @@ test "the totals and the chart leave out a race until the stewards have finished
   load(tab, race_c())
   start_another(tab)
   tab.click("Form book")
-  expect rows(tab)[0] == "2 Miss Pym Gave up Stewards conferring…"
+  expect rows(tab)[0] == "Race 2 Miss Pym Gave up Stewards conferring…"
   expect totals(tab)
     == ["1 won, 0 lost", "+5.3", "+10.8", "+0.9", "+17.0", "1, with 4.1 expected", "0.54"]
   expect read_line(tab, "luck") == [0, 108]
@@ -73,13 +74,13 @@ test "a row waits for the stewards, and then keeps their figures through a reloa
   load(tab, race_a())
   start_another(tab)
   tab.click("Form book")
-  expect rows(tab) == ["1 Mad Jack Won by 17 Stewards conferring…"]
+  expect rows(tab) == ["Race 1 Mad Jack Won by 17 Stewards conferring…"]
   expect totals(tab) == ["0 won, 0 lost", "0.0", "0.0", "0.0", "0.0", "0, with 0.0 expected", "–"]
   await_stewards(tab)
   tab.reload()
   wait(100ms)
   tab.click("Form book")
-  expect rows(tab) == ["1 Mad Jack Won by 17 +5.3 +10.8 0.54"]
+  expect rows(tab) == ["Race 1 Mad Jack Won by 17 +5.3 +10.8 0.54"]
 }
 
 test "keys give no orders in the book, and leaving it returns to the race" {

@@ -1,6 +1,7 @@
 // The form book's rows, newest first.
 import fields
 import extra/data_table
+import ./book
 import ./listing { Ending, Numbered }
 import ../review/figures { signed, two_places }
 
@@ -50,10 +51,28 @@ fn row_for(race: Numbered) -> Row {
   }
 }
 
-pub view RaceTable(races: List<Numbered>) {
-  live rows = races.reversed().map(race => row_for(race))
-  live table = data_table.table(@rows, row => row.key, columns)
+pub view RaceTable() {
+  live rows = book.races.reversed().map(race => row_for(race))
+  live table =
+    data_table.table(@rows, row => row.key, columns, book.query, on.query: book.turn_to(value))
 
-  <data_table.Table table={@table} label="Races"/>
-  <data_table.Footer table={@table} label="Pages of races"/>
+  <data_table.Table table={@table} label="Races">
+    view cell(row, field) {
+      if field == "number" {
+        <button
+          class="link row-link"
+          id="race-{row.number}"
+          aria-label="Review race {row.number}"
+          on.click={book.open_race(row.key)}
+        >
+          "Race {row.number}"
+        </button>
+      } else {
+        "{@table.cell_text(row, field)}"
+      }
+    }
+  </data_table.Table>
+  if @rows.size > data_table.Query {}.page_size or @table.page_count > 1 {
+    <data_table.Footer table={@table} label="Pages of races" style.margin-top="0.5rem"/>
+  }
 }

@@ -15,7 +15,10 @@ pub view Totals(tallies: List<Tally>) {
       name="Your hiccups"
       amount="{@sum.hiccups}, with {plain(@sum.tenths_of_hiccups_due())} expected"
     />
-    <Figure name="Given away, all turns" amount={if @sum.turns > 0 { two_places(@sum.given_away()) } else { "–" }}/>
+    <Figure
+      name="Given away, all turns"
+      amount={if @sum.turns > 0 { two_places(@sum.given_away()) } else { "–" }}
+    />
     if latest_ten(tallies) is some(latest) {
       <Figure name="Given away, latest ten races" amount={two_places(latest.given_away())}/>
     }

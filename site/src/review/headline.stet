@@ -63,14 +63,25 @@ spec fn in_words(tenths: Int) -> [u8] {
   }
 }
 
+spec fn both_in_words(ledger: Ledger) -> [u8] {
+  "You ".bytes
+    + in_words(ledger.judgment())
+    + " through judgment, and ".bytes
+    + in_words(ledger.luck())
+    + " through luck.".bytes
+}
+
+// This is the whole summary of a race that was given up.
+pub fn judgment_and_luck(ledger: Ledger) -> Text {
+  claim result.bytes == both_in_words(ledger)
+
+  "You {change(ledger.judgment())} through judgment, and {change(ledger.luck())} through luck."
+}
+
 pub fn summary(ledger: Ledger) -> Text {
   spec judgment = ledger.judgment()
   spec luck = ledger.luck()
-  spec opening = "You ".bytes
-    + in_words(judgment)
-    + " through judgment, and ".bytes
-    + in_words(luck)
-    + " through luck.".bytes
+  spec opening = both_in_words(ledger)
   claim result.bytes
     == if is_mostly_unforeseen(ledger) {
       opening
@@ -81,8 +92,7 @@ pub fn summary(ledger: Ledger) -> Text {
       opening
     }
 
-  explained =
-    "You {change(ledger.judgment())} through judgment, and {change(ledger.luck())} through luck."
+  explained = judgment_and_luck(ledger)
   if verdict(ledger).cause != :unforeseen { return explained }
   "{explained} You {change(ledger.unforeseen())} that they did not foresee."
 }

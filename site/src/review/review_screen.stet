@@ -1,58 +1,73 @@
-// The stewards' review of a finished race.
+// The stewards' review of a race that has ended.
 import ./account { Account }
 import ./chart { Chart }
-import ./headline { headline, summary }
+import ./headline { headline, judgment_and_luck, summary }
 import ./highlights { Highlights }
 import ./inspector { Inspector }
 import ./stewards
 import ./turn_table { TurnTable }
 import ../game
+import ../rules/field { Field }
 import ../rules/highlight { Highlight }
 import ../rules/review { Note }
+import ../rules/rival { Rival }
 import ../words
 
 pub view ReviewScreen(on.race_again) {
   if stewards.is_ready {
-    <Review notes={stewards.notes} on.race_again={on.race_again()}/>
+    <Review notes={stewards.notes} field={game.field} rival={game.rival}>
+      <button class="primary" on.click={on.race_again()}>"Race again"</button>
+    </Review>
   } else {
-    <div class="conferring" role="status">
-      <h2>"The stewards are conferring…"</h2>
-      <progress
-        aria-label="Turns reviewed"
-        max={game.race.turns.size}
-        value={stewards.notes.size}
-      ></progress>
-    </div>
+    <Conferring done={stewards.notes.size} turns={game.race.turns.size}/>
   }
 }
 
-view Review(notes: List<Note>, on.race_again) {
+pub view Conferring(done: Int, turns: Int, children: view() = view() {}) {
+  <div class="conferring" role="status">
+    <h2>"The stewards are conferring…"</h2>
+    <progress aria-label="Turns reviewed" max={turns} value={done}></progress>
+    children()
+  </div>
+}
+
+// The field is the one that the race ended with, and the children are the way on from here.
+pub view Review(notes: List<Note>, field: Field, rival: Rival, children: view()) {
   var selected = Highlight.costliest.find(notes) else 0
   live ledger = review.ledger(notes)
+  live is_given_up = field.winner() is none
 
   <div class="review">
     <header>
       <div>
-        <h2 tabindex="-1" autofocus>{headline(@ledger)}</h2>
-        <p class="summary">"{words.result(game.field, game.rival)} {summary(@ledger)}"</p>
+        <h2 tabindex="-1" autofocus>
+          if @is_given_up { "You gave up" } else { {headline(@ledger)} }
+        </h2>
+        <p class="summary">
+          if @is_given_up {
+            {judgment_and_luck(@ledger)}
+          } else {
+            "{words.result(field, rival)} {summary(@ledger)}"
+          }
+        </p>
       </div>
-      <button class="primary" on.click={on.race_again()}>"Race again"</button>
+      children()
     </header>
     <section class="panel" aria-label="The chart">
       <Chart notes={notes} selected={edit @selected}/>
     </section>
     <section class="panel" aria-label="The account">
-      <Account notes={notes} ledger={@ledger} rival={game.rival.label}/>
+      <Account notes={notes} ledger={@ledger} rival={rival.label}/>
     </section>
     <section class="panel whole" id="inspector" aria-label="One turn">
       <Highlights notes={notes} selected={edit @selected}/>
-      <Inspector notes={notes} rival={game.rival.label} selected={edit @selected}/>
+      <Inspector notes={notes} rival={rival.label} selected={edit @selected}/>
     </section>
     <section class="panel whole" aria-label="Every turn">
       <h3>"Every turn, and what you gained by it"</h3>
       <TurnTable
         notes={notes}
-        rival={game.rival.label}
+        rival={rival.label}
         on.pick={
           @selected = value
           Window.scroll_into_view("inspector")

@@ -1,0 +1,30 @@
+// The whole review of a race in the form book. The stewards go over it afresh.
+import ../review/review_screen { Conferring, Review }
+import ../review/stewards
+import ../rules/race { Race }
+import ../rules/review { Note }
+import ../rules/rival { Rival }
+
+pub view OldReview(race: Race, rival: Rival, on.back) {
+  var notes: List<Note> = []
+
+  task confer {
+    restart on race
+
+    @notes = []
+    for turn in copy race.turns {
+      note = await stewards.note_on(turn)
+      @notes.push(note)
+    }
+  }
+
+  if @notes.map(note => note.turn) == race.turns {
+    <Review notes={@notes} field={race.field} rival={rival}>
+      <button class="primary" on.click={on.back()}>"Back to the book"</button>
+    </Review>
+  } else {
+    <Conferring done={@notes.size} turns={race.turns.size}>
+      <button autofocus on.click={on.back()}>"Back to the book"</button>
+    </Conferring>
+  }
+}

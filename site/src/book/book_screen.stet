@@ -1,4 +1,5 @@
 // The form book: every race that you've finished or given up.
+import widgets/dialog
 import ./book
 import ./clerk
 import ./form_chart { FormChart }
@@ -36,7 +37,10 @@ view Races(on.leave) {
         if stewards.is_open { "Back to the review" } else { "Back to the race" }
       </button>
     </header>
-    <div class="whole"><RivalChoice/></div>
+    <div class="tools whole">
+      <RivalChoice/>
+      <button class="ghost" on.click={ask_to_clear()}>"Clear the book"</button>
+    </div>
     if shelf.is_loading {
       <p class="panel blank whole" role="status">"Opening the book…"</p>
     } else if book.races.is_empty() {
@@ -46,7 +50,20 @@ view Races(on.leave) {
     } else {
       <Form/>
     }
+    <dialog.ConfirmDialog/>
   </div>
+}
+
+action ask_to_clear() {
+  skip if running
+
+  is_agreed = await dialog.confirm(
+    "Clear the form book?",
+    detail: "This removes every race, against every rival and in every tab. It can’t be undone.",
+    accept: "Clear it",
+    is_destructive: true,
+  )
+  if is_agreed { shelf.clear() }
 }
 
 view RivalChoice() {

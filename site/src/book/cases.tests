@@ -52,10 +52,10 @@ pub fn quiet_tab() -> BrowserTab {
   tab
 }
 
-// Opens a race as the page before the form book saved it, which enters one that's finished.
+// One with no id is as the page before the form book saved it, and is entered if it's finished.
 pub fn load(tab: BrowserTab, race: SavedRace) {
-  text = `{"rival":` + json.encode(race.rival) + `,"turns":` + json.encode(race.turns) + "}"
-  tab.store(:tab, "race", text, is_heard: false)
+  without_id = `{"rival":` + json.encode(race.rival) + `,"turns":` + json.encode(race.turns) + "}"
+  tab.store(:tab, "race", if race.id.is_empty() { without_id } else { json.encode(race) }, is_heard: false)
   tab.reload()
   wait(100ms)
 }

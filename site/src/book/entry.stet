@@ -9,21 +9,28 @@ import ../rules/rival { Rival }
 import ../rules/turn { Turn }
 import ../saved { SavedRace, SavedTurn }
 
+// Clearing the book begins a new volume. A race belongs to the one in which it ended, so no tab
+// can bring it back by storing it late.
+pub type Volume = Int where it >= 0
+
 pub data Entry is Json {
   id: Text,
   rival: Rival,
   turns: List<SavedTurn>,
   ended: Moment,
+  volume: Volume,
   findings: Findings? = none,
 }
 
-pub fn Entry.of(saved: SavedRace, ended: Moment) -> Entry {
+pub fn Entry.of(saved: SavedRace, ended: Moment, volume: Volume) -> Entry {
   claim result.id == saved.id and result.rival == saved.rival
 
   // If a saved turn breaks the rules, the race was taken up from just before it.
   turns = SavedRace.of(saved.rival, saved.replay()).turns
-  Entry { id: saved.id, rival: saved.rival, turns, ended }
+  Entry { id: saved.id, rival: saved.rival, turns, ended, volume }
 }
+
+pub fn Entry.is_cleared(self, current: Volume) -> Bool { @volume < current }
 
 fn Entry.replay(self) -> Race { SavedRace { turns: @turns }.replay() }
 
@@ -38,7 +45,7 @@ pub fn Entry.race(self) -> Race? {
 }
 
 // A duplicated tab has the same id, so its race shares this key until their turns differ.
-pub fn Entry.key(self) -> Text { "{@id}.{shorthand(@replay().turns)}" }
+pub fn Entry.key(self) -> Text { "{@volume}.{@id}.{shorthand(@replay().turns)}" }
 
 fn shorthand(turns: [Turn]) -> Text { turns.map(turn => in_short(turn)).join("") }
 

@@ -1,5 +1,5 @@
 // The form book's races, in order.
-import ./entry { Entry }
+import ./entry { Entry, Volume }
 import ./tally { Tally }
 import ../rules/field { Field }
 import ../rules/rival { Rival }
@@ -26,9 +26,10 @@ fn line_for(key: Str, stored: Entry) -> Line? {
 pub data Numbered { number: Int, line: Line }
 
 // Oldest first. Keys settle a tie, so that every tab has the same order.
-pub fn lines(entries: Map<Text, Entry>) -> List<Numbered> {
+pub fn lines(entries: Map<Text, Entry>, volume: Volume) -> List<Numbered> {
   var found = List<Line>()
   for key, stored in entries {
+    if stored.is_cleared(volume) { continue }
     if line_for(key, stored) is some(line) { found.push(line) }
   }
 

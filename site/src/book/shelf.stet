@@ -1,15 +1,16 @@
 // Where the form book is kept. Each race is a record of its own, so tabs can't undo each other.
 import json { Json }
 import storage
-import ./entry { Entry, Findings }
+import ./entry { Entry, Findings, Volume }
 import ./listing
 import ../rules/race { Race }
 import ../saved { SavedRace }
 
 live entries = storage.records<Entry>("form-book")
+live volume = storage.slot<Volume>("form-book-volume", 0)
 
 pub live is_loading = @entries.is_loading
-pub live lines = listing.lines(@entries.all)
+pub live lines = listing.lines(@entries.all, @volume.value)
 
 pub fn race(key: Str) -> Race? { @entries.all.get(key)?.race() }
 
@@ -23,7 +24,9 @@ data Outbox is Json { entries: List<Entry> = [] }
 live outbox = storage.slot("unentered", Outbox {}, area: :tab, shows_notice: false)
 
 pub fn enter(race: SavedRace) {
-  ended = Entry.of(race, next_moment())
+  // This tab may not have heard yet that another has cleared the book.
+  @volume.read_again()
+  ended = Entry.of(race, next_moment(), @volume.value)
   @outbox.set(Outbox { entries: @outbox.value.entries + [ended] })
 }
 
@@ -39,9 +42,15 @@ task empty_outbox {
   restart on @outbox.value
 
   for waiting in copy @outbox.value.entries {
-    if not @entries.all.has(waiting.key()) { @entries.set(waiting.key(), waiting) }
+    if waiting.is_cleared(@volume.value) or @entries.all.has(waiting.key()) { continue }
+    @entries.set(waiting.key(), waiting)
   }
 
   await until @entries.is_saved
   @outbox.set(Outbox {})
+}
+
+pub fn clear() {
+  @volume.change(it => it += 1)
+  for key in @entries.all.keys() + @entries.unreadable { @entries.remove(key) }
 }

@@ -2,6 +2,7 @@ import icons { Icon }
 import widgets/shortcuts
 import ./book/book
 import ./book/book_screen { BookScreen }
+import ./book/shelf
 import ./dialogs { NewRaceDialog, RulesDialog }
 import ./game
 import ./keys
@@ -64,6 +65,11 @@ view Page() {
         <Icon name={icons.flag}/><span class="wide-only">"New race"</span>
       </button>
     </header>
+    if shelf.has_failed {
+      <p class="alert warning" role="alert">
+        "The browser wouldn’t store the form book. Races that it refused will be lost if you close this tab."
+      </p>
+    }
     <main>
       if book.is_open {
         <BookScreen on.leave={leave_book()}/>

@@ -41,6 +41,16 @@ view Races(on.leave) {
       <RivalChoice/>
       <button class="ghost" on.click={ask_to_clear()}>"Clear the book"</button>
     </div>
+    if shelf.left_out > 0 {
+      <p class="alert warning whole" role="status">
+        "{shelf.left_out.with_noun("race couldn’t be read, and is", "races couldn’t be read, and are")} left out."
+      </p>
+    }
+    if shelf.is_unavailable {
+      <p class="alert warning whole" role="status">
+        "The browser wouldn’t open the form book, so races may be missing."
+      </p>
+    }
     if shelf.is_loading {
       <p class="panel blank whole" role="status">"Opening the book…"</p>
     } else if book.races.is_empty() {

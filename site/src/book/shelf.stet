@@ -6,11 +6,19 @@ import ./listing
 import ../rules/race { Race }
 import ../saved { SavedRace }
 
-live entries = storage.records<Entry>("form-book")
+live entries = storage.records<Entry>("form-book", shows_notice: false)
 live volume = storage.slot<Volume>("form-book-volume", 0)
 
 pub live is_loading = @entries.is_loading
 pub live lines = listing.lines(@entries.all, @volume.value)
+
+// How many entries can't be read, or break the rules.
+pub live left_out = @entries.unreadable.size
+  + @entries.all.count((_, stored) => not stored.is_cleared(@volume.value))
+  - @lines.size
+
+pub live is_unavailable = @entries.is_unavailable
+pub live has_failed = @entries.has_failed
 
 pub fn race(key: Str) -> Race? { @entries.all.get(key)?.race() }
 

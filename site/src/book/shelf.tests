@@ -1,10 +1,10 @@
 import json
-import test_tabs { BrowserTab, wait }
+import test_tabs { BrowserTab, role, wait }
 import ./cases {
   await_stewards, first_turns, load, no_races, open_book, rows, quiet_tab, race_a, race_b, race_c,
-  run, start_another,
+  run, start_another, totals,
 }
-import ../helpers { saved_race }
+import ../helpers { pressure, saved_race }
 
 with test_tabs
 
@@ -103,4 +103,133 @@ test "a race is entered even if its tab hasn't heard that the book was cleared" 
   tab.reload()
   open_book(tab)
   expect rows(tab) == ["Race 1 Miss Pym Gave up −0.7 +2.6 0.80"]
+}
+
+// Enters A, B and C, and returns the key of B's entry.
+fn enter_three(tab: BrowserTab) -> Text {
+  load(tab, race_a())
+  load(tab, race_b())
+  key = "form-book/{Entry.of(saved_race(tab), Clock.now(), 0).key()}"
+  load(tab, race_c())
+  start_another(tab)
+  key
+}
+
+fn damage(tab: BrowserTab, key: Str, from: Str, to: Str) {
+  text = tab.stored_file(key)?.text() else panic("the race is stored")
+  expect text.contains(from)
+  tab.store_file(key, text.replace(from, to).bytes)
+}
+
+test "case 8: a damaged entry is left out and counted, and the next race is entered as usual" {
+  set_time_limit(480s)
+  tab = quiet_tab()
+  key = enter_three(tab)
+  (from, to) = each((`{`, "?"), ("kettle", "rivet"), (`"turns":[{`, `"turns":[],"gone":[{`))
+  damage(tab, key, from, to)
+  open_book(tab)
+  expect rows(tab)
+    == ["Race 2 Miss Pym Gave up −0.7 +2.6 0.80", "Race 1 Mad Jack Won by 17 +5.3 +10.8 0.54"]
+  expect tab.is_visible("1 race couldn’t be read, and is left out.")
+  expect totals(tab)[1..3] == ["+4.6", "+13.4"]
+  run(tab, race_a())
+  open_book(tab)
+  expect rows(tab).size == 3 and rows(tab)[0] == "Race 3 Mad Jack Won by 17 +5.3 +10.8 0.54"
+  clear_book(tab)
+  expect tab.is_visible(no_races) and not tab.screen().contains("couldn’t be read")
+}
+
+test "a row whose stored figures are damaged is reviewed again" {
+  set_time_limit(120s)
+  tab = quiet_tab()
+  load(tab, race_a())
+  open_book(tab)
+  damage(
+    tab,
+    "form-book/{Entry.of(saved_race(tab), Clock.now(), 0).key()}",
+    `"luck":108`,
+    `"luck":8`,
+  )
+  await_stewards(tab)
+  expect rows(tab) == ["Race 1 Mad Jack Won by 17 +5.3 +10.8 0.54"]
+}
+
+test "if the browser won't store an entry, the page says so, races on, and stores it later" {
+  set_time_limit(120s)
+  tab = quiet_tab()
+  load(tab, race_c())
+  given_up = saved_race(tab)
+  expect not tab.is_visible(role(:alert))
+  tab.set_storage_full(true)
+  start_another(tab)
+  tab.click(pressure("kettle", 1))
+  wait(5s)
+  expect tab.has_text(role(:alert), "wouldn’t store the form book") and tab.is_visible("Your turn")
+  expect stored_entry(tab, given_up) is none
+
+  tab.set_storage_full(false)
+  start_another(tab)
+  wait(100ms)
+  expect stored_entry(tab, given_up) is not none
+  expect not tab.screen().contains("wouldn’t store")
+  tab.reload()
+  open_book(tab)
+  expect rows(tab).size == 2 and rows(tab)[1] == "Race 1 Miss Pym Gave up −0.7 +2.6 0.80"
+}
+
+test "a race that the browser refused stays out once another tab has cleared the book" {
+  set_time_limit(120s)
+  (first, second) = (quiet_tab(), quiet_tab())
+  load(first, race_c())
+  first.set_storage_full(true)
+  start_another(first)
+  wait(100ms)
+  first.set_storage_full(false)
+  open_book(second)
+  clear_book(second)
+  open_book(first)
+  expect first.is_visible(no_races)
+}
+
+test "an old save that can't keep its id isn't entered until it can" {
+  set_time_limit(120s)
+  tab = quiet_tab()
+  tab.store(:tab, "race", json.encode(race_a()), is_heard: false)
+  tab.set_storage_full(true)
+  tab.reload()
+  wait(100ms)
+  expect tab.screen().contains("couldn't be saved")
+  tab.set_storage_full(false)
+  tab.reload()
+  open_book(tab)
+  expect rows(tab).size == 1
+}
+
+test "case 4: reloads, Back and a duplicated tab add nothing, and the same spins again add one" {
+  set_time_limit(240s)
+  tab = quiet_tab()
+  run(tab, race_a())
+  finished = saved_race(tab)
+  tab.reload()
+  tab.reload()
+  tab.visit("/?elsewhere")
+  tab.back()
+  duplicate = quiet_tab()
+  load(duplicate, finished)
+  start_another(duplicate)
+  open_book(tab)
+  expect rows(tab).size == 1
+  load(tab, SavedRace { ..finished, id: "" })
+  open_book(tab)
+  expect rows(tab).size == 2 and totals(tab)[1..3] == ["+10.6", "+21.6"]
+}
+
+test "a tab that's duplicated in a race adds its own only if its turns differ" {
+  set_time_limit(120s)
+  tabs = [quiet_tab(), quiet_tab(), quiet_tab()]
+  for tab in tabs { load(tab, SavedRace { ..race_c(), id: "shared" }) }
+  tabs[2].click(pressure("piston", 1))
+  for tab in tabs { start_another(tab) }
+  open_book(tabs[0])
+  expect rows(tabs[0]).size == 2
 }

@@ -1,4 +1,4 @@
-"""One tab of a real Chromium, on the built site, for what Stet's test tabs can't do."""
+"""Tabs of a real Chromium, on the built site, for what Stet's test tabs can't do."""
 import contextlib
 import functools
 import http.server
@@ -19,18 +19,15 @@ class QuietFiles(http.server.SimpleHTTPRequestHandler):
         pass
 
 
-class Tab:
-    def __init__(self, browser, origin):
-        self.origin = origin
-        self.browser, self.unread, self.sent, self.session = browser, b"", 0, {}
-        target = self.send("Target.createTarget", url="about:blank")
-        self.session = self.send("Target.attachToTarget", flatten=True, **target)
+class Browser:
+    def __init__(self, process, origin):
+        self.process, self.origin, self.unread, self.sent = process, origin, b"", 0
 
-    def send(self, method, **params):
+    def send(self, method, params, session={}):
         """Sends a DevTools command, and returns its result, or {} if it was refused."""
         self.sent += 1
-        command = {"id": self.sent, "method": method, "params": params, **self.session}
-        self.browser.stdin.write(json.dumps(command).encode() + b"\0")
+        command = {"id": self.sent, "method": method, "params": params, **session}
+        self.process.stdin.write(json.dumps(command).encode() + b"\0")
         while True:
             message = self.receive()
             if message.get("id") == self.sent:
@@ -38,16 +35,29 @@ class Tab:
 
     def receive(self):
         while b"\0" not in self.unread:
-            is_ready = select.select([self.browser.stdout], [], [], PATIENCE_SECONDS)[0]
-            more = is_ready and self.browser.stdout.read(65536)
+            is_ready = select.select([self.process.stdout], [], [], PATIENCE_SECONDS)[0]
+            more = is_ready and self.process.stdout.read(65536)
             assert more, "Chromium stopped answering"
             self.unread += more
         message, self.unread = self.unread.split(b"\0", 1)
         return json.loads(message)
 
+
+class Tab:
+    def __init__(self, browser):
+        self.browser, self.origin = browser, browser.origin
+        self.target = browser.send("Target.createTarget", {"url": "about:blank", "newWindow": True})
+        self.session = browser.send("Target.attachToTarget", {"flatten": True, **self.target})
+
+    def send(self, method, **params):
+        return self.browser.send(method, params, self.session)
+
+    def close(self):
+        self.browser.send("Target.closeTarget", self.target)
+
     def run(self, script):
         """Gives the script's value, or None if it throws or the page is being replaced."""
-        answer = self.send("Runtime.evaluate", expression=script, returnByValue=True)
+        answer = self.send("Runtime.evaluate", expression=script, returnByValue=True, awaitPromise=True)
         return answer.get("result", {}).get("value")
 
     def wait_for(self, script):
@@ -74,24 +84,36 @@ class Tab:
 
 
 @contextlib.contextmanager
-def open_tab():
-    names = [os.environ.get("CHROME"), os.environ.get("CHROME_PATH"), "chromium", "google-chrome"]
-    program = next((name for name in names if name and shutil.which(name)), None)
-    assert program, "this needs Chromium, on PATH or in CHROME_PATH"
-
+def installation():
+    """Gives a function that starts the browser, on the same site and profile each time."""
     files = functools.partial(QuietFiles, directory=os.environ["SITE"])
     server = http.server.ThreadingHTTPServer(("127.0.0.1", 0), files)
     threading.Thread(target=server.serve_forever, daemon=True).start()
 
     with tempfile.TemporaryDirectory(ignore_cleanup_errors=True) as profile:
-        # Chromium reads its commands from descriptor 3, and answers on 4.
-        browser = subprocess.Popen(
-            ["sh", "-c", 'exec "$@" 3<&0 4>&1 >/dev/null 2>&1', "sh", program, "--headless",
-             "--no-sandbox", "--remote-debugging-pipe", f"--user-data-dir={profile}",
-             "--disable-features=BackForwardCacheMemoryControls"],
-            stdin=subprocess.PIPE, stdout=subprocess.PIPE, bufsize=0)
-        try:
-            yield Tab(browser, f"http://127.0.0.1:{server.server_port}")
-        finally:
-            browser.terminate()
-            browser.wait()
+        yield functools.partial(start_browser, profile, f"http://127.0.0.1:{server.server_port}")
+
+
+@contextlib.contextmanager
+def start_browser(profile, origin):
+    names = [os.environ.get("CHROME"), os.environ.get("CHROME_PATH"), "chromium", "google-chrome"]
+    program = next((name for name in names if name and shutil.which(name)), None)
+    assert program, "this needs Chromium, on PATH or in CHROME_PATH"
+
+    # Chromium reads its commands from descriptor 3, and answers on 4.
+    process = subprocess.Popen(
+        ["sh", "-c", 'exec "$@" 3<&0 4>&1 >/dev/null 2>&1', "sh", program, "--headless",
+         "--no-sandbox", "--remote-debugging-pipe", f"--user-data-dir={profile}",
+         "--disable-features=BackForwardCacheMemoryControls"],
+        stdin=subprocess.PIPE, stdout=subprocess.PIPE, bufsize=0)
+    try:
+        yield Browser(process, origin)
+    finally:
+        process.terminate()
+        process.wait()
+
+
+@contextlib.contextmanager
+def open_tab():
+    with installation() as start, start() as browser:
+        yield Tab(browser)

@@ -1,0 +1,71 @@
+#!/usr/bin/env -S python3 -B
+"""The form book with tabs that really run at once, a page that Back revives, and a restart."""
+import time
+
+from support.book import enter, give_up, old_save, rows, wait_until_stored
+from support.chromium import Tab, installation
+from support.game import race, store, wait_for_you
+
+REFUSE_RECORDS = """IDBObjectStore.prototype.put = () => {
+  throw new DOMException('Full', 'QuotaExceededError')
+}"""
+
+
+def tabs_at_the_same_moment(browser):
+    tabs = [Tab(browser) for _ in range(4)]
+    for i, tab in enumerate(tabs):
+        store(tab, race("pym", 1 + i % 2, 2 + 2 * (i // 2)))
+        tab.visit("/")
+        tab.click('[aria-label="New race"]')
+    moment = time.time() * 1000 + 500
+    for tab in tabs:
+        tab.run(f"""setTimeout(() => document.querySelector('[aria-label="Race Mad Jack"]').click(),
+          {moment} - Date.now())""")
+    listed = [rows(tab, 4) for tab in tabs if tab.wait_for("!document.querySelector('dialog')")]
+    assert all(other == listed[0] for other in listed), listed
+    for tab in tabs:
+        tab.close()
+    return listed[0]
+
+
+def a_refused_entry_is_stored_after_a_reload(tab):
+    store(tab, race("engine", 1, 2))
+    tab.visit("/")
+    tab.run(REFUSE_RECORDS)
+    give_up(tab)
+    assert "wouldn’t store the form book" in tab.text(".alert")
+    wait_for_you(tab)
+    tab.visit("/?again")
+    wait_until_stored(tab)
+    assert rows(tab, 5)[0].startswith("Race 5 The Engine Gave up")
+
+
+def back_brings_no_cleared_race_back(tab, other):
+    enter(tab, old_save("jack", 1, 15))
+    rows(tab, 6)
+    tab.run("window.isRevived = true")
+    tab.visit("/icon.svg")
+
+    other.visit("/")
+    rows(other, 6)
+    other.click(".tools > .ghost")
+    other.click(".confirm .danger")
+    other.text(".blank")
+
+    tab.run("history.back()")
+    tab.wait_for("window.isRevived")
+    tab.text(".blank")
+    give_up(tab)
+    enter(other, old_save("pym", 2, 15))
+    assert rows(tab, 1)[0].startswith("Race 1 Miss Pym Won by")
+
+
+with installation() as start:
+    with start() as browser:
+        before = tabs_at_the_same_moment(browser)
+    with start() as browser:
+        tab = Tab(browser)
+        tab.visit("/")
+        assert rows(tab, 4) == before, "the book outlasts the browser"
+        a_refused_entry_is_stored_after_a_reload(tab)
+        back_brings_no_cleared_race_back(tab, Tab(browser))

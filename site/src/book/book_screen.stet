@@ -103,4 +103,7 @@ view Form() {
       "The stewards are conferring on {@awaited.with_noun("race", "races")}, which the totals and the chart leave out for now."
     </p>
   }
+  <p class="aside whole">
+    "Press a race to see its review. Given away is what your own choices cost, in lengths a turn, so less is better."
+  </p>
 }

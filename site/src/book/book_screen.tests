@@ -1,9 +1,9 @@
-import test_tabs { css, wait }
+import test_tabs { BrowserTab, css, role, wait }
 import ./cases {
   await_stewards, first_turns, load, no_races, open_book, quiet_tab, race_a, race_b, race_c, rows,
   run, start_another, three_races, totals,
 }
-import ../helpers { saved_race }
+import ../helpers { pressure, saved_race }
 import ../review/chart { read_line }
 
 with test_tabs
@@ -108,4 +108,107 @@ test "leaving the book returns to the review, and a new race leaves both" {
   open_book(tab)
   start_another(tab)
   expect tab.is_visible("Your turn")
+}
+
+test "the rival takes one turn, and no more, while you look through the book" {
+  set_time_limit(120s)
+  tab = book_of(1)
+  load(tab, first_turns(race_a(), 3))
+  before = saved_race(tab)
+  open_book(tab)
+  for key in ["1", "q", "5"] {
+    tab.click("Mad Jack")
+    wait(3s)
+    tab.press(key)
+  }
+
+  tab.click("Back to the race")
+  after = saved_race(tab)
+  expect after.turns.size == 4 and first_turns(after, 3) == before and tab.is_visible("Your turn")
+}
+
+// A tab that has given up this many races, each after one turn.
+fn book_of(count: Int) -> BrowserTab {
+  tab = quiet_tab()
+  for _ in 0..count {
+    tab.click(pressure("kettle", 1))
+    start_another(tab)
+  }
+
+  tab
+}
+
+test "a long book has pages, and an old race leads back to its own" {
+  set_time_limit(240s)
+  tab = book_of(27)
+  open_book(tab)
+  expect rows(tab).size == 25 and totals(tab)[0] == "0 won, 27 lost"
+  tab.click("Next page")
+  expect tab.texts(css(".book tbody button")) == ["Race 2", "Race 1"]
+  tab.click("Review race 1")
+  await_stewards(tab)
+  tab.click("Back to the book")
+  expect rows(tab).size == 2 and tab.is_focused("Review race 1")
+  tab.resize(390, 800)
+  expect not tab.overflows_horizontally(css("html"))
+}
+
+fn tab_to(tab: BrowserTab, target: Str) {
+  for _ in 0..20 {
+    if tab.is_focused(target) { return }
+    tab.press("tab")
+  }
+
+  expect tab.is_focused(target)
+}
+
+test "the book can be opened, read, cleared and left by keyboard" {
+  set_time_limit(120s)
+  tab = book_of(1)
+  for control in ["Form book", "Mad Jack", "Review race 1", "Back to the book"] {
+    tab_to(tab, control)
+    tab.press("enter")
+    await_stewards(tab)
+  }
+
+  expect tab.attribute("Mad Jack", "aria-pressed") == some("true") and rows(tab).size == 1
+  tab_to(tab, "Clear the book")
+  tab.press("enter")
+  tab.press("escape")
+  expect rows(tab).size == 1 and tab.is_focused("Clear the book")
+  tab.press("enter")
+  tab_to(tab, "Clear it")
+  tab.press("enter")
+  expect tab.is_visible(no_races) and not tab.is_visible(role(:dialog))
+  tab_to(tab, "Back to the race")
+  tab.press("enter")
+  expect tab.is_visible("Your turn")
+}
+
+test "the book and an old review fit from a phone to a laptop" {
+  set_time_limit(120s)
+  tab = quiet_tab()
+  load(tab, race_b())
+  load(tab, first_turns(race_a(), 2))
+  open_book(tab)
+  widths = [390, 320, 600, 768, 769, 1001, 1280]
+  for width in widths {
+    tab.resize(width, 800)
+    expect not tab.overflows_horizontally(css("html, .totals, div:has(> table), tbody td"))
+  }
+
+  tab.click("Review race 1")
+  await_stewards(tab)
+  for width in widths {
+    tab.resize(width, 800)
+    expect not tab.overflows_horizontally(css("html"))
+  }
+}
+
+test "random steps in the book break nothing" {
+  set_time_limit(120s)
+  tab = book_of(3)
+  open_book(tab)
+  tab.run_random_steps(40)
+  expect tab.is_visible("Form book")
 }

@@ -55,7 +55,12 @@ pub fn quiet_tab() -> BrowserTab {
 // One with no id is as the page before the form book saved it, and is entered if it's finished.
 pub fn load(tab: BrowserTab, race: SavedRace) {
   without_id = `{"rival":` + json.encode(race.rival) + `,"turns":` + json.encode(race.turns) + "}"
-  tab.store(:tab, "race", if race.id.is_empty() { without_id } else { json.encode(race) }, is_heard: false)
+  tab.store(
+    :tab,
+    "race",
+    if race.id.is_empty() { without_id } else { json.encode(race) },
+    is_heard: false,
+  )
   tab.reload()
   wait(100ms)
 }

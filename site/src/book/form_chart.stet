@@ -8,7 +8,8 @@ const most_ticks = 10
 
 fn ticks_for(races: [Numbered]) -> List<Tick> {
   numbers = races.filter(race => race.line.tally is not none).map(race => race.number)
-  gap = max(numbers.size.ceil_div(most_ticks), 1)
+  least_gap = max(numbers.size.ceil_div(most_ticks), 1)
+  gap = if least_gap <= 5 { least_gap } else { 10 * least_gap.ceil_div(10) }
   List.filled_by(numbers.size / gap, i => {
     step = gap * (i + 1)
     Tick { step, number: numbers[step - 1] }

@@ -8,6 +8,7 @@ import ../review/figures { signed, two_places }
 data Row {
   key: Text,
   number: Int,
+  title: Text,
   rival: Text,
   result: Text,
   judgment: Text,
@@ -18,7 +19,7 @@ data Row {
 Row is fields.Fields
 
 const columns: List<data_table.Column> = [
-  data_table.column("number", "Race", sortable: false),
+  data_table.column("title", "Race", sortable: false),
   data_table.column("rival", "Rival", sortable: false, cell_class: "card-top"),
   data_table.column("result", "Result", sortable: false, cell_class: "card-top"),
   figure("judgment", "Judgment"),
@@ -43,6 +44,7 @@ fn row_for(race: Numbered) -> Row {
   Row {
     key: line.key,
     number: race.number,
+    title: "Race {race.number}",
     rival: line.rival.label,
     result: in_words(line.ending),
     judgment: line.tally.map(tally => signed(tally.judgment)) else "Stewards conferring…",
@@ -58,14 +60,14 @@ pub view RaceTable() {
 
   <data_table.Table table={@table} label="Races">
     view cell(row, field) {
-      if field == "number" {
+      if field == "title" {
         <button
           class="link row-link"
           id="race-{row.number}"
           aria-label="Review race {row.number}"
           on.click={book.open_race(row.key)}
         >
-          "Race {row.number}"
+          {row.title}
         </button>
       } else {
         "{@table.cell_text(row, field)}"

@@ -40,8 +40,9 @@ pub fn enter(race: SavedRace) {
 
 // A race comes after those that are in the book, even if the clock has been put back.
 fn next_moment() -> Moment {
-  known = @entries.all.values() + @outbox.value.entries
-  latest = known.map(other => other.ended).max() else return Clock.now()
+  stored = @entries.all.map((_, other) => other.ended)
+  waiting = @outbox.value.entries.map(other => other.ended)
+  latest = (stored + waiting).max() else return Clock.now()
   max(Clock.now(), latest + 1ms)
 }
 

@@ -233,3 +233,46 @@ test "a tab that's duplicated in a race adds its own only if its turns differ" {
   open_book(tabs[0])
   expect rows(tabs[0]).size == 2
 }
+
+// Returns false if either last stride hiccups. The rival thinks for 450ms and searches for 10.
+fn finish_together(first: BrowserTab, second: BrowserTab) -> Bool {
+  load(first, first_turns(race_a(), 16))
+  load(second, first_turns(race_b(), 19))
+  wait(360ms)
+  first.click(pressure("piston", 3))
+  wait(100ms)
+  [first, second].all(tab => saved_race(tab).replay().field.winner() is not none)
+}
+
+test "case 5: two tabs that finish at the same moment list both races alike, as a new tab does" {
+  set_time_limit(480s)
+  (first, second) = (quiet_tab(), quiet_tab())
+  while not finish_together(first, second) {
+    first.click("Form book")
+    clear_book(first)
+  }
+
+  open_book(first)
+  open_book(second)
+  listed = rows(first)
+  expect listed.map(row => "{row[7..]}").sorted()
+    == ["Mad Jack Won by 17 +5.3 +10.8 0.54", "Miss Pym Lost by 18 −6.0 −11.4 0.67"]
+  expect rows(second) == listed and totals(second) == totals(first)
+  expect totals(first)[..3] == ["1 won, 1 lost", "−0.7", "−0.6"]
+  first.close()
+  second.close()
+  later = quiet_tab()
+  open_book(later)
+  expect rows(later) == listed and totals(later)[..3] == ["1 won, 1 lost", "−0.7", "−0.6"]
+}
+
+test "a race that ends after the clock is put back is still the newest" {
+  set_time_limit(120s)
+  tab = quiet_tab()
+  ahead = Entry.of(first_turns(race_c(), 1), Clock.now() + 8760h, 0)
+  tab.store_file("form-book/{ahead.key()}", json.encode(ahead).bytes)
+  load(tab, first_turns(race_a(), 2))
+  start_another(tab)
+  open_book(tab)
+  expect rows(tab)[0].starts_with("Race 2 Mad Jack") and rows(tab)[1].starts_with("Race 1 Miss Pym")
+}

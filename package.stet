@@ -11,5 +11,8 @@ limits site
   only site/src/background may use Workers
   // So the claim on the speaker, in app.stet, covers every sound.
   only site/src/speaker may use Media
+  // By the claims in app.stet, these are a handler's only ways to change a race. So the form book has none.
+  only site/src/dialogs may use site/src/game.start
+  only site/src/app, site/src/play/stable may use site/src/game.choose
 
 ui site/

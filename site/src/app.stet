@@ -1,4 +1,5 @@
 import icons { Icon }
+import widgets/dialog
 import widgets/shortcuts
 import ./book/book
 import ./book/book_screen { BookScreen }
@@ -23,6 +24,10 @@ claim never uses game.take_turn except [game.choose, game.ride_for_rival]
 claim never uses Race.add except [game.take_turn, SavedRace.replay]
 claim never uses game.save except [game.start, game.take_turn, game.adopt_old_race]
 
+// A race is only entered as it ends, and the book is only cleared once you've agreed.
+claim never uses shelf.enter except [game.start, game.take_turn, game.adopt_old_race]
+claim before shelf.clear() { dialog.confirm returned true }
+
 // Sound off means silence, whichever handler or task wants to make a noise.
 claim before speaker.play(_) { sounds.is_on }
 
@@ -35,8 +40,10 @@ view Page() {
 
   // A key that's held down would otherwise give the same order on every turn.
   fn hear(key: KeyEvent) {
-    if @popup is not none or book.is_open or key.repeat { return }
-    if @listener.press(key, keys.commands) is some(move) { game.choose(move) }
+    claim before game.choose(_) { not book.is_open }
+
+    if @popup is not none or key.repeat { return }
+    if @listener.press(key, keys.commands) is some(move) and not book.is_open { game.choose(move) }
   }
 
   fn leave_book() {

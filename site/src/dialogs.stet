@@ -9,7 +9,8 @@ pub view NewRaceDialog(on.close) {
     <h2>"Choose a rival"</h2>
     if game.is_under_way {
       <p>
-        <strong>"This gives up the race that you’re in."</strong> " It goes in the form book as a loss."
+        <strong>"This gives up the race that you’re in."</strong>
+        " It goes in the form book as a loss."
       </p>
     }
     <div class="rivals">

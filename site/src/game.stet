@@ -58,6 +58,12 @@ pub fn look_away(move: Move) {
 }
 
 pub fn start(chosen: Rival) {
+  // The race that's given up is entered, and no other is.
+  spec left = old @race
+  claim shelf.enter.calls.size
+    == if left.turns.size > 0 and left.field.winner() is none { 1 } else { 0 }
+  claim before shelf.enter(given_up) { given_up == old @kept.value }
+
   if @is_under_way { shelf.enter(@kept.value) }
   save(SavedRace { rival: chosen, id: page.uuid() })
   @started = none
@@ -104,9 +110,20 @@ fn take_turn(decision: Decision) {
   claim after SavedRace.plus(_, _) returned some(_) { save called }
   claim before show(shown) { SavedRace.plus(_, shown) returned some(_) and save called }
 
+  // A race is entered with its last spin, and not before.
+  claim shelf.enter.calls.size <= 1
+  claim before shelf.enter(entered) {
+    save(entered) called and if entered.replay() returns run { run.field.winner() is not none }
+  }
+
+  claim after save(latest) returned _ {
+    if latest.replay() returns run and run.field.winner() is not none { shelf.enter(latest) called }
+  }
+
   turn = wheel.spin(decision)
-  save(@kept.value.plus(turn) else return)
-  if @is_over { shelf.enter(@kept.value) }
+  extended = @kept.value.plus(turn) else return
+  save(extended)
+  if extended.replay().field.winner() is not none { shelf.enter(extended) }
   show(turn)
 }
 

@@ -7,7 +7,7 @@ import ../rules/race { Race }
 import ../rules/review { Note }
 import ../rules/rival { Rival }
 import ../rules/turn { Turn }
-import ../saved { SavedRace, SavedTurn }
+import ../saved { SavedRace, SavedTurn, a_saved_race_comes_back }
 
 // Clearing the book begins a new volume. A race belongs to the one in which it ended, so no tab
 // can bring it back by storing it late.
@@ -23,7 +23,7 @@ pub data Entry is Json {
 }
 
 pub fn Entry.of(saved: SavedRace, ended: Moment, volume: Volume) -> Entry {
-  claim result.id == saved.id and result.rival == saved.rival
+  claim result.id == saved.id and result.rival == saved.rival and result.volume == volume
 
   // If a saved turn breaks the rules, the race was taken up from just before it.
   turns = SavedRace.of(saved.rival, saved.replay()).turns
@@ -42,6 +42,17 @@ pub fn Entry.race(self) -> Race? {
 
   race = @replay()
   if 0 < race.turns.size == @turns.size { race } else { none }
+}
+
+// Any race with a turn can be read back from its entry, just as it was run.
+pub proof fn an_entry_holds_its_race(saved: SavedRace, ended: Moment, volume: Volume) {
+  claim if saved.replay() returns run and not run.turns.is_empty() {
+    if Entry.of(saved, ended, volume) returns made {
+      if made.race() returns read_back { read_back == some(run) }
+    }
+  } by {
+    if saved.replay() returns run { a_saved_race_comes_back(:jack, run) }
+  }
 }
 
 // A duplicated tab has the same id, so its race shares this key until their turns differ.
@@ -78,4 +89,14 @@ pub fn Findings.of(notes: [Note]) -> Findings {
 
 pub fn Findings.tally_for(self, race: Race) -> Tally? {
   if @seal == seal_on(race.turns, @tally) { @tally } else { none }
+}
+
+// Findings that are kept give their race the figures of its own review.
+pub proof fn findings_keep_the_review(notes: List<Note>, race: Race) {
+  require notes.map(note => note.turn) == race.turns
+  claim if Findings.of(notes) returns findings {
+    if findings.tally_for(race) returns kept {
+      if Tally.of(notes) returns reviewed { kept == some(reviewed) }
+    }
+  }
 }

@@ -6,8 +6,10 @@ import ./listing
 import ../rules/race { Race }
 import ../saved { SavedRace }
 
+const volume_key = "form-book-volume"
+
 live entries = storage.records<Entry>("form-book", shows_notice: false)
-live volume = storage.slot<Volume>("form-book-volume", 0)
+live volume = storage.slot<Volume>(volume_key, 0)
 
 pub live is_loading = @entries.is_loading
 pub live lines = listing.lines(@entries.all, @volume.value)
@@ -32,10 +34,15 @@ data Outbox is Json { entries: List<Entry> = [] }
 live outbox = storage.slot("unentered", Outbox {}, area: :tab, shows_notice: false)
 
 pub fn enter(race: SavedRace) {
-  // This tab may not have heard yet that another has cleared the book.
-  @volume.read_again()
-  ended = Entry.of(race, next_moment(), @volume.value)
+  ended = Entry.of(race, next_moment(), latest_volume())
   @outbox.set(Outbox { entries: @outbox.value.entries + [ended] })
+}
+
+// This tab may not have heard yet that another has cleared the book.
+fn latest_volume() -> Volume {
+  stored =
+    json.try_decode<Volume>(Storage.get(:local, volume_key) else "") else return @volume.value
+  max(stored, @volume.value)
 }
 
 // A race comes after those that are in the book, even if the clock has been put back.

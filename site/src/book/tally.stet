@@ -20,6 +20,33 @@ pub data Tally is Json {
 }
 
 pub fn Tally.of(notes: [Note]) -> Tally {
+  spec own = notes.filter(note => note.side() == :you)
+
+  // These are the figures that the race's review shows.
+  claim if ledger(notes) returns shown {
+    result.judgment == shown.judgment()
+      and result.luck == shown.luck()
+      and result.margin == shown.margin
+      and result.unforeseen() == shown.unforeseen()
+      and result.cost == -shown.your_choices
+  }
+
+  claim if form(notes, :you) returns shown {
+    result.hiccups == shown.hiccups
+      and result.tenths_of_hiccups_due() == shown.tenths_of_hiccups_due
+  }
+
+  claim result.turns == own.size and result.hiccups == own.count(note => note.turn.hiccuped())
+  claim result.red_slots == own.sum(note => note.turn.decision.risk())
+
+  // Every race counts once, and a lead is no win until both of your horses are home.
+  claim (result.wins, result.losses)
+    == if notes.last() is some(final) and final.turn.outcome().remaining(:you) == 0 {
+      (1, 0)
+    } else {
+      (0, 1)
+    }
+
   (account, yours) = (ledger(notes), form(notes, :you))
 
   // A race that's given up is a loss, however far ahead you were.
@@ -37,18 +64,42 @@ pub fn Tally.of(notes: [Note]) -> Tally {
   }
 }
 
+// Whether `rounded` is the nearest whole number to the fraction, with a half going up.
+spec fn is_nearest(rounded: Int, above: Int, below: Int) -> Bool {
+  (2 * rounded - 1) * below <= 2 * above < (2 * rounded + 1) * below
+}
+
 // In hundredths of a length a turn. You go first, so any race has a turn of yours.
 pub fn Tally.given_away(self) -> Int {
   require @turns > 0
+  claim if @cost >= 0 { is_nearest(result, 10 * @cost, @turns) }
 
   divide_rounded(10 * @cost, @turns)
 }
 
-pub fn Tally.tenths_of_hiccups_due(self) -> Int { divide_rounded(10 * @red_slots, slot_count) }
+pub fn Tally.tenths_of_hiccups_due(self) -> Int {
+  claim if @red_slots >= 0 { is_nearest(result, 10 * @red_slots, 20) }
+
+  divide_rounded(10 * @red_slots, slot_count)
+}
 
 pub fn Tally.unforeseen(self) -> Tenths { @margin - @judgment - @luck }
 
+spec fn is_total(sum: Tally, tallies: [Tally]) -> Bool {
+  sum.wins == tallies.sum(tally => tally.wins)
+    and sum.losses == tallies.sum(tally => tally.losses)
+    and sum.judgment == tallies.sum(tally => tally.judgment)
+    and sum.luck == tallies.sum(tally => tally.luck)
+    and sum.margin == tallies.sum(tally => tally.margin)
+    and sum.turns == tallies.sum(tally => tally.turns)
+    and sum.cost == tallies.sum(tally => tally.cost)
+    and sum.hiccups == tallies.sum(tally => tally.hiccups)
+    and sum.red_slots == tallies.sum(tally => tally.red_slots)
+}
+
 pub fn total(tallies: [Tally]) -> Tally {
+  claim is_total(result, tallies)
+
   Tally {
     wins: tallies.sum(tally => tally.wins),
     losses: tallies.sum(tally => tally.losses),
@@ -64,14 +115,28 @@ pub fn total(tallies: [Tally]) -> Tally {
 
 // The tallies are oldest first. With ten or fewer, this would only repeat their total.
 pub fn latest_ten(tallies: [Tally]) -> Tally? {
+  claim (result is none) == (tallies.size <= 10)
+  claim if result is some(sum) { is_total(sum, tallies[tallies.size - 10..]) }
+
   if tallies.size > 10 { total(tallies[tallies.size - 10..]) } else { none }
+}
+
+spec fn is_point_after(point: Gains, tallies: [Tally]) -> Bool {
+  point.judgment == tallies.sum(tally => tally.judgment)
+    and point.luck == tallies.sum(tally => tally.luck)
 }
 
 // The chart's points: zero, and then the totals after each race.
 pub fn running_totals(tallies: [Tally]) -> List<Gains> {
+  claim result.size == tallies.size + 1
+  claim every count in 0..=tallies.size { is_point_after(result[count], tallies[..count]) }
+
   var so_far = Gains {}
   var points: List<Gains> = [so_far]
-  for tally in tallies {
+  for done, tally in tallies {
+    invariant points.size == done + 1 and so_far == points[done]
+    invariant every count in 0..=done { is_point_after(points[count], tallies[..count]) }
+
     so_far.judgment += tally.judgment
     so_far.luck += tally.luck
     points.push(so_far)

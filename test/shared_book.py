@@ -4,7 +4,7 @@ import time
 
 from support.book import enter, give_up, old_save, rows, wait_until_stored
 from support.chromium import Tab, installation
-from support.game import race, store, wait_for_you
+from support.game import play_a_round, race, store, wait_for_you
 
 REFUSE_RECORDS = """IDBObjectStore.prototype.put = () => {
   throw new DOMException('Full', 'QuotaExceededError')
@@ -60,6 +60,17 @@ def back_brings_no_cleared_race_back(tab, other):
     assert rows(tab, 1)[0].startswith("Race 1 Miss Pym Won by")
 
 
+def racing_goes_on_with_no_records_at_all(tab):
+    tab.run_before_each_page("indexedDB.open = () => { throw new DOMException('No', 'SecurityError') }")
+    store(tab, race("jack", 1, 2))
+    tab.visit("/")
+    give_up(tab)
+    assert "wouldn’t store the form book" in tab.text(".alert")
+    play_a_round(tab, "kettle", turns=2)
+    rows(tab, 1)
+    assert "wouldn’t open the form book" in tab.text(".book")
+
+
 with installation() as start:
     with start() as browser:
         before = tabs_at_the_same_moment(browser)
@@ -69,3 +80,4 @@ with installation() as start:
         assert rows(tab, 4) == before, "the book outlasts the browser"
         a_refused_entry_is_stored_after_a_reload(tab)
         back_brings_no_cleared_race_back(tab, Tab(browser))
+        racing_goes_on_with_no_records_at_all(Tab(browser))

@@ -135,6 +135,8 @@ pub fn running_totals(tallies: [Tally]) -> List<Gains> {
   var points: List<Gains> = [so_far]
   for done, tally in tallies {
     invariant points.size == done + 1 and so_far == points[done]
+
+    // The points so far are already right, and adding one leaves them alone.
     invariant every count in 0..=done { is_point_after(points[count], tallies[..count]) }
 
     so_far.judgment += tally.judgment

@@ -9,6 +9,11 @@ It's a web page of HTML and SVG, written in Stet. Stet's pages are experimental,
     stet prove          # proves the claims
     stet release        # writes the site to site/dist
 
+## Open questions
+
+- A tab is duplicated in mid-race, and one copy finishes while the other gives up. Their turns differ in number, so the book has both. Should the one that was given up be left out?
+- Both copies are given up at the same turn, with the book cleared in between. The second was still under way, so it's entered. Should it count as cleared?
+
 ## How to play
 
 On each turn, press one order for one of your two blue horses, or use the keys 1 to 5 and Q to T. Each button says whom it jostles or may kick, in red if that's your own horse. Point at an order to see it chalked on the track. The first stable to get both horses round the 20 lengths wins. You go first, and New race offers three rivals.
@@ -31,13 +36,15 @@ Each tab keeps its own race, which outlasts a reload but not the tab. A spin is 
 - **Each race is entered once,** whatever you reload. A duplicated tab adds its own only if it ends with other turns: another move, another stop of the wheel, or more or fewer of them.
 - **The rows** are newest first, and numbered from the oldest. Pressing one opens its whole review. **Given away** is what your own choices cost, divided by your turns.
 - **The totals and the chart** are of the races that the stewards have finished with, against the rival that you choose or all three. So are "the latest ten". Figures are added up first and rounded once, with halves going up.
+- **The stewards** go through the book while it's open, and after a race has ended, but never during one with the book shut.
 - **Clear the book** empties it for every rival and tab, for good. A race that's under way is entered when it ends.
-- **An entry that can't be read,** or whose turns break the rules, is left out and takes no number. The book says how many were. If the browser won't store an entry, the page says so and racing goes on.
+- **An entry that can't be read,** or whose turns break the rules, is left out and takes no number. The book says how many were. If the browser won't store an entry, the page says so and racing goes on. The tab tries again at its next entry or reload.
 
 ## Limits
 
 - An unfinished race whose tab is closed isn't entered in the form book.
-- A reload loses any turns that the browser wouldn't store.
+- A reload loses any turns that the browser wouldn't store. If that reopens a race that had ended, ending it another way enters it again.
+- A finished race from before the form book is only entered once its tab can store it anew. Two copies of one that were made back then count as two races.
 - A saved race is checked against the rules as it's loaded, but someone who edits it can choose their own spins.
 - The letter keys need a Latin layout. The buttons work on any.
 
@@ -60,7 +67,7 @@ On other turns, "best" means the best expected margin that the search found, rat
 These are proved, for every call that returns. Each ends by saying where its proof stops, if that matters.
 
 - **Hiccups follow the odds, for both sides.** A move's percentage is exactly the share of the wheel's 20 slots that make it hiccup. A turn has one spin, which is one draw from all 20, and is added to the race as it falls. A stride goes nowhere just when it hiccups, so one at 0% always gains ground. That the browser's random numbers are even is taken on trust.
-- **The rival never sees a result in advance.** A spin needs a finished decision, and the rival takes at most one turn each time that it's called on. The compiler checks that only the wheel draws random numbers, that nothing can stand in for them, and that the wheel is only spun to take a turn.
+- **The rival never sees a result in advance.** A spin needs a finished decision, and the rival takes at most one turn each time that it's called on. The compiler checks that only the wheel draws random numbers, apart from the browser's making an id for each race, that nothing can stand in for them, and that the wheel is only spun to take a turn.
 - **The track follows How to play,** with the numbers that are given there: the strides, the odds, the heat, which orders are allowed, whom a hiccup kicks and how far, who is jostled and where to, whom a vent blows aside, and who wins. Nobody else's move touches a horse in the gate, at home or on the verge.
 - **Positions and pressure are whole numbers,** by their types, and no two horses share a place on the rail.
 - **More pressure is a longer stride and worse odds.** Less heat is better odds, and a vent leaves none.
@@ -70,9 +77,13 @@ These are proved, for every call that returns. Each ends by saying where its pro
 - **No choice can earn luck.** Over the 20 slots, a move's luck averages to within 0.05 lengths of zero. A move with no risk has none.
 - **The chart and the account agree.** Each of the chart's points is the sum of the turns so far, and the account's two totals are the sums of them all. Each gain goes to the right side and the right line, and the margin is the real one. Unforeseen is whatever is left, so no proof says that it's small.
 - **The headline never contradicts the account,** about who won, which way judgment and luck went, or which of the three did most.
-- **The summary never contradicts the account.** It says which way judgment and luck each went and how far, and adds Unforeseen just when the stewards are baffled. The sentence before it, on who beat whom, is only tested.
+- **The summary never contradicts the account.** It says which way judgment and luck each went and how far, and adds Unforeseen just when the stewards are baffled. The sentence before it, on who beat whom, is only tested, as is giving the shorter summary to a race that was given up.
 - **Each highlight** is your own strongest turn of its kind, and is left out only if you had none.
 - **A saved race comes back as it was,** with the same moves and spins. A turn is saved before it's shown, by adding it to the tab's race, which keeps its rival and every earlier turn. Writing to the browser's storage, reading it back, and that only New race starts over are just tested.
+- **A race is handed to the form book as it ends:** with the spin that finishes it, or by the new race that gives it up if it has any turns. Its entry holds just the turns that were run. Storing it, entering an old save, and that reloads and duplicated tabs add nothing are only tested.
+- **The book lists each stored race once,** in the order that they ended and numbered from the oldest, unless it has been cleared or its turns break the rules. Its result is its own. Choosing a rival keeps just that rival's races, with their numbers.
+- **The book's figures are the reviews'.** Those that are worked out for a race are its review's judgment, luck, Unforeseen, margin, cost and hiccups, and it's a win only if both of your horses got home. The totals, the latest ten and each of the chart's points are sums of the reviewed races. Given away and the hiccups expected are rounded to the nearest, with halves going up. That the figures are stored with the right race, and that damaged ones fail their checksum and are worked out again, is only tested.
+- **Nothing in the book changes a race.** The compiler checks that only New race can start one, and that only the order buttons and the keys can give an order. It's proved that a key gives none while the book is open, and that the book is only cleared after you agree. That the order buttons aren't drawn there is only tested.
 - **Sound off means silence.** No sound is started while it's off, and the compiler checks that only the speaker can make one. One that has begun plays out, within about a second.
 
 These are only tested:
@@ -81,6 +92,7 @@ These are only tested:
 - How Mad Jack and Miss Pym choose.
 - That a review is of the race that was just run. Tests check that after every event.
 - All that the page shows: the odds and warnings on the buttons, the wheel, the horses' places, the commentary, the headline and the summary, the chart's lines, the account with its counts, each turn's options, and the table. Page tests read these back, for a race that's won and in part for one that's lost. They also count each side's hiccups over 100 turns, and cover reloads, second tabs, damaged saves and interrupted turns.
+- All that the form book shows, and that clearing it reaches every tab and lasts. Page tests read back the owner's eight cases, and cover the keyboard, narrow screens and a full browser. test/shared_book.py tries tabs that end races at once, a restart, Back and a browser that refuses the book, in Chromium. test/long_book.py times it with 500 races, which open in about a tenth of a second.
 - That no tag, and no horse on the verge, covers a horse, a tag or the page's words once they've come to rest. Random crowds are tried all round the track, and measured in Chromium on both bends at three widths. They can still cover a number that's painted on the track.
 - That a page which Back revives shows the tab's race as it is now. A test tab can't revive one, so test/back.py does it in Chromium.
 - That the rival's moves and the review are the same when the browser won't start a worker. Each search is written once for both, and the compiler checks that only background.stet uses a worker. test/no_worker.py tries it in Chromium, with workers that are missing, forbidden or fail to load.
@@ -100,5 +112,6 @@ Nothing tests how the sounds sound.
 | track/ | The drawing of the course, the horses and the wheel, finding room in a crowd, and a turn's animation |
 | play/ | The race screen and its controls |
 | review/ | The review screen, and the claims about its headline and summary |
+| book/ | The form book. entry, listing and tally are its rules, with their claims, shelf stores it, and clerk has its races reviewed |
 
-The page uses Stet's look, icons, dialog, shortcuts and data_table. It leaves out the shortcuts' help sheet, since each key is printed on its button, and tooltips, since a move's odds and effects have to be in sight on a touch screen too. A turn's choices are a small chart and the account is a sum, so neither is a data_table.
+The page uses Stet's look, icons, dialog, shortcuts and data_table. It leaves out the shortcuts' help sheet, since each key is printed on its button, and tooltips, since a move's odds and effects have to be in sight on a touch screen too. A turn's choices are a small chart, and the account and the book's totals are sums, so none of those is a data_table.

@@ -11,8 +11,7 @@ It's a web page of HTML and SVG, written in Stet. Stet's pages are experimental,
 
 ## Open questions
 
-- A tab is duplicated in mid-race, and one copy finishes while the other gives up. Their turns differ in number, so the book has both. Should the one that was given up be left out?
-- Both copies are given up at the same turn, with the book cleared in between. The second was still under way, so it's entered. Should it count as cleared?
+- You ride again from a race in the form book while another is under way. Nothing in the book may change that race, so it waits, and "Resume your race" goes back to it. New race gives it up as ever, and says so. Should starting the practice give it up instead?
 
 ## How to play
 
@@ -33,12 +32,22 @@ Each tab keeps its own race, which outlasts a reload but not the tab. A spin is 
 "Form book" in the header opens a record of your races, which every tab shares and which outlasts the browser. Keys give no orders there. A rival who was thinking still takes that turn, as under the rules dialog.
 
 - **A race is entered with its last spin.** Starting a new race gives up an unfinished one that has any turns. That's entered as a loss, with your lead at that moment as its margin.
-- **Each race is entered once,** whatever you reload. A duplicated tab adds its own only if it ends with other turns: another move, another stop of the wheel, or more or fewer of them.
+- **Each race is entered once,** whatever you reload. A duplicated tab adds its own only if it ends with other turns: another move, another stop of the wheel, or more or fewer of them. So if one copy finishes and the other gives up, both are entered.
 - **The rows** are newest first, and numbered from the oldest. Pressing one opens its whole review. **Given away** is what your own choices cost, divided by your turns.
 - **The totals and the chart** are of the races that the stewards have finished with, against the rival that you choose or all three. So are "the latest ten". Figures are added up first and rounded once, with halves going up.
 - **The stewards** go through the book while it's open, and after a race has ended, but never during one with the book shut.
-- **Clear the book** empties it for every rival and tab, for good. A race that's under way is entered when it ends.
+- **Clear the book** empties it for every rival and tab, for good. A race that's under way is entered when it ends, even if a copy of it was given up at the same turn and then cleared.
 - **An entry that can't be read,** or whose turns break the rules, is left out and takes no number. The book says how many were. If the browser won't store an entry, the page says so and racing goes on. The tab tries again at its next entry or reload.
+
+## Practice
+
+In any review, each of your own turns offers "Ride again from here", which takes you to the track for a practice.
+
+- **It starts from the field that the review showed,** with that review's rival and the earlier turns with their spins. It's your move, and from there the wheel is spun afresh.
+- **"Practice from turn 9"** stands over the track, and over the practice's own review, which goes from turn 1. You can ride again from that too.
+- **It's never entered in the form book,** finished or not, and changes no figure there. Leaving one is no loss.
+- **A tab has one practice,** which outlasts a reload. Another practice or a new race ends it.
+- **A race that's under way waits for you,** just as it was. "Resume your race" ends the practice and goes back to it. New race gives that race up, and warns you first.
 
 ## Limits
 
@@ -55,6 +64,8 @@ The stewards search four turns ahead, over every choice and both results of ever
 - **Judgment** is what the rival's choices gave away, less what yours did. A choice gives away whatever it falls short of the best one by. Up to 0.5 lengths is sound, and 1.5 or more is a mistake.
 - **Luck** is what each spin was worth, less what its odds promised.
 - **Unforeseen** is the remainder of the real margin: the worth of going first, what lay beyond the search, and any gap that a sure win opens between a move's cost and its margin.
+
+The chart numbers every tenth turn, or each one if there are fewer than ten.
 
 The headline credits whichever of the three did most for the winner. If Unforeseen is strictly greater than each of the others, it's "The stewards are baffled", and the summary adds what you gained or lost by it.
 

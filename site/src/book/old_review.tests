@@ -37,6 +37,7 @@ test "case 3: old races open with their own rivals and results, and mine is left
     == ["You lost 0.7 lengths through judgment, and gained 2.6 lengths through luck."]
   expect tab.texts(css(".account :is(.rest, .margin) dd")) == ["+3.1", "+5.0"]
   expect tab.has_text(css(".account"), "Miss Pym’s choices")
+  expect tab.texts(css(".chart .count")) == ["Turn", "1", "2", "3", "4", "5", "6"]
   tab.press("1")
 
   tab.click("Form book")

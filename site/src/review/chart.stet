@@ -41,16 +41,19 @@ fn Plot.point(self, step: Int, value: Tenths) -> Text {
   "{@x(step).to_fixed(1)},{@y(value).to_fixed(1)}"
 }
 
+fn ticks_for(turns: Int) -> List<Tick> {
+  gap = if turns < 10 { 1 } else { 10 }
+  List.filled_by(turns / gap, i => Tick { step: gap * (i + 1), number: gap * (i + 1) })
+}
+
 pub view Chart(notes: List<Note>, edit selected: Int) {
   live gains = running_gains(notes)
   live plot = Plot.around(@gains, screen.is_phone)
-  live ticks =
-    List.filled_by(notes.size / 10, i => Tick { step: 10 * (i + 1), number: 10 * (i + 1) })
 
   <Legend title="Lengths gained on your rival">
     <span class="dots">"● your mistakes  ○ hiccups"</span>
   </Legend>
-  <Lines plot={@plot} gains={@gains} unit="Turn" ticks={@ticks}>
+  <Lines plot={@plot} gains={@gains} unit="Turn" ticks={ticks_for(notes.size)}>
     for i, note in notes key i {
       if note.turn.hiccuped() {
         <circle class="luck hiccup" cx={@plot.x(i + 1)} cy={@plot.y(@gains[i + 1].luck)} r="3.5"/>

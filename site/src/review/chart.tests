@@ -32,4 +32,11 @@ test "the lines step by each turn's cost and luck, and end at the account's tota
   expect tab.texts(css(".account .total dd")).map(text => tenths(text))
     == [judgment[17], luck[17], 180]
   expect tab.count(css(".chart .hiccup")) == 2
+  expect tab.texts(css(".chart .count")) == ["Turn", "10"]
+}
+
+test "fewer than ten turns are each numbered, and more are numbered in tens" {
+  (turns, numbers) = each((1, "1"), (9, "1 2 3 4 5 6 7 8 9"), (10, "10"), (29, "10 20"))
+  expect ticks_for(turns).map(tick => "{tick.number}").join(" ") == numbers
+  expect ticks_for(turns).all(tick => tick.step == tick.number)
 }

@@ -14,5 +14,7 @@ limits site
   // By the claims in app.stet, these are a handler's only ways to change a race. So the form book has none.
   only site/src/dialogs may use site/src/game.start
   only site/src/app, site/src/play/stable may use site/src/game.choose
+  // A review can start a practice, which leaves the race as it was.
+  only site/src/review/review_screen may use site/src/game.ride_again
 
 ui site/

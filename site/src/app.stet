@@ -7,6 +7,7 @@ import ./book/shelf
 import ./dialogs { NewRaceDialog, RulesDialog }
 import ./game
 import ./keys
+import ./play/practice_label { PracticeLabel }
 import ./play/race_screen { RaceScreen }
 import ./review/review_screen { ReviewScreen }
 import ./review/stewards
@@ -78,6 +79,7 @@ view Page() {
       </p>
     }
     <main>
+      if not book.is_open { <PracticeLabel/> }
       if book.is_open {
         <BookScreen on.leave={leave_book()}/>
       } else if stewards.is_open {

@@ -1,9 +1,11 @@
-// The race that's being run, and whose turn it is.
+// The race or the practice that's being run, and whose turn it is.
 import page
 import storage
 import ./background
 import ./book/shelf
+import ./practice { Practice }
 import ./rules/move { Move }
+import ./rules/race { Race }
 import ./rules/rival { Rival }
 import ./rules/turn { Decision, Turn }
 import ./rules/wheel
@@ -18,9 +20,14 @@ var first_race = SavedRace { id: page.uuid() }
 // Each tab keeps its own race, so that two tabs never spin for the same turn.
 live kept = storage.slot("race", @first_race, area: :tab)
 
+// A practice is kept apart, so the tab's own race waits as it was, and only that is ever entered.
+live kept_practice = storage.slot<Practice?>("practice", none, area: :tab)
+
 // These follow what's kept, since Back can revive this page after another visit has raced on.
-pub live race = @kept.value.replay()
-pub live rival = @kept.value.rival
+pub live practice = @kept_practice.value
+live on_track = @practice?.race else @kept.value
+pub live race = @on_track.replay()
+pub live rival = @on_track.rival
 
 // The turn that this page has begun to show, until it has finished.
 var started: Playback? = none
@@ -34,9 +41,10 @@ pub live turns_told = @race.turns.size - (if @playback?.is_spinning() else false
 
 pub live winner = @field.winner()
 
-// A race is over with its last spin, even while that's still being shown.
-live is_over = @race.field.winner() is not none
-pub live is_under_way = not @is_over and not @race.turns.is_empty()
+// The tab's own race is over with its last spin, even while that's still being shown.
+live own_race = @kept.value.replay()
+live is_over = @own_race.field.winner() is not none
+pub live is_under_way = not @is_over and not @own_race.turns.is_empty()
 
 live is_waiting = @winner is none and @playback is none
 pub live is_your_turn = @is_waiting and @field.to_move == :you
@@ -59,18 +67,34 @@ pub fn look_away(move: Move) {
 
 pub fn start(chosen: Rival) {
   // The race that's given up is entered, and no other is.
-  spec left = old @race
+  spec left = old @own_race
   claim shelf.enter.calls.size
     == if left.turns.size > 0 and left.field.winner() is none { 1 } else { 0 }
   claim before shelf.enter(given_up) { given_up == old @kept.value }
 
   if @is_under_way { shelf.enter(@kept.value) }
   save(SavedRace { rival: chosen, id: page.uuid() })
+  leave_practice()
+}
+
+pub fn ride_again(against: Rival, run: Race, at: Int) {
+  save_practice(Practice.of(against, run, at))
+  clear_track()
+}
+
+fn leave_practice() {
+  if @practice is not none { save_practice(none) }
+  clear_track()
+}
+
+fn clear_track() {
   @started = none
   @eyed = none
 }
 
 fn save(latest: SavedRace) { @kept.set(latest) }
+
+fn save_practice(latest: Practice?) { @kept_practice.set(latest) }
 
 // A race that was saved before there was a form book gets its id as it's opened.
 task adopt_old_race {
@@ -121,9 +145,14 @@ fn take_turn(decision: Decision) {
   }
 
   turn = wheel.spin(decision)
-  extended = @kept.value.plus(turn) else return
-  save(extended)
-  if extended.replay().field.winner() is not none { shelf.enter(extended) }
+  extended = @on_track.plus(turn) else return
+  if @practice is some(practice) {
+    save_practice(Practice { ..practice, race: extended })
+  } else {
+    save(extended)
+    if extended.replay().field.winner() is not none { shelf.enter(extended) }
+  }
+
   show(turn)
 }
 

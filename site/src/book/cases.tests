@@ -26,7 +26,7 @@ pub fn race_c() -> SavedRace {
   written(:pym, ["Piston 2; Cinder 4, hiccup; Kettle 4, hiccup; Rivet 2; Kettle 2; Rivet vents"])
 }
 
-fn written(rival: Rival, lines: [Str]) -> SavedRace {
+pub fn written(rival: Rival, lines: [Str]) -> SavedRace {
   SavedRace { rival, turns: lines.join("; ").split(';').list().map(words => read_turn(words)) }
 }
 

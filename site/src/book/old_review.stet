@@ -19,7 +19,7 @@ pub view OldReview(race: Race, rival: Rival, on.back) {
   }
 
   if @notes.map(note => note.turn) == race.turns {
-    <Review notes={@notes} field={race.field} rival={rival}>
+    <Review notes={@notes} race={race} rival={rival}>
       <button class="primary" on.click={on.back()}>"Back to the book"</button>
     </Review>
   } else {

@@ -8,7 +8,7 @@ import ../saved { SavedRace }
 
 with test_tabs
 
-fn open_old(tab: BrowserTab, number: Int) {
+pub fn open_old(tab: BrowserTab, number: Int) {
   tab.click("Review race {number}")
   await_stewards(tab)
 }

@@ -10,7 +10,7 @@ import ../track/plan { Plan }
 import ../track/track { Track }
 import ../words
 
-pub view Inspector(notes: List<Note>, rival: Str, edit selected: Int) {
+pub view Inspector(notes: List<Note>, rival: Str, edit selected: Int, on.ride_again) {
   live note = notes[@selected]
   live decision = @note.turn.decision
   live who = if @note.side() == :you { "You" } else { "{rival}" }
@@ -58,6 +58,11 @@ pub view Inspector(notes: List<Note>, rival: Str, edit selected: Int) {
         <GradeBadge grade={@note.grade()}/> " {judgment_words(@note.assessment)}"
       </p>
       <p class="spin">"{words.commentary(@note.turn)} {luck_words(@note, rival)}"</p>
+      if @note.side() == :you {
+        <button on.click={on.ride_again()}>
+          <Icon name={icons.rotate_ccw}/>"Ride again from here"
+        </button>
+      }
     </div>
     <div class="weighing"><Options assessment={@note.assessment}/></div>
   </div>

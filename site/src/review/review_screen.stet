@@ -6,16 +6,17 @@ import ./highlights { Highlights }
 import ./inspector { Inspector }
 import ./stewards
 import ./turn_table { TurnTable }
+import ../book/book
 import ../game
-import ../rules/field { Field }
 import ../rules/highlight { Highlight }
+import ../rules/race { Race }
 import ../rules/review { Note }
 import ../rules/rival { Rival }
 import ../words
 
 pub view ReviewScreen(on.race_again) {
   if stewards.is_ready {
-    <Review notes={stewards.notes} field={game.field} rival={game.rival}>
+    <Review notes={stewards.notes} race={game.race} rival={game.rival}>
       <button class="primary" on.click={on.race_again()}>"Race again"</button>
     </Review>
   } else {
@@ -31,11 +32,17 @@ pub view Conferring(done: Int, turns: Int, children: view() = view() {}) {
   </div>
 }
 
-// The field is the one that the race ended with, and the children are the way on from here.
-pub view Review(notes: List<Note>, field: Field, rival: Rival, children: view()) {
+// The notes are on the race's turns, and the children are the way on from here.
+pub view Review(notes: List<Note>, race: Race, rival: Rival, children: view()) {
   var selected = Highlight.costliest.find(notes) else 0
   live ledger = review.ledger(notes)
-  live is_given_up = field.winner() is none
+  live is_given_up = race.field.winner() is none
+
+  fn ride_again() {
+    game.ride_again(rival, race, @selected)
+    book.close()
+    Window.focus("practice")
+  }
 
   <div class="review">
     <header>
@@ -47,7 +54,7 @@ pub view Review(notes: List<Note>, field: Field, rival: Rival, children: view())
           if @is_given_up {
             {judgment_and_luck(@ledger)}
           } else {
-            "{words.result(field, rival)} {summary(@ledger)}"
+            "{words.result(race.field, rival)} {summary(@ledger)}"
           }
         </p>
       </div>
@@ -61,7 +68,12 @@ pub view Review(notes: List<Note>, field: Field, rival: Rival, children: view())
     </section>
     <section class="panel whole" id="inspector" aria-label="One turn">
       <Highlights notes={notes} selected={edit @selected}/>
-      <Inspector notes={notes} rival={rival.label} selected={edit @selected}/>
+      <Inspector
+        notes={notes}
+        rival={rival.label}
+        selected={edit @selected}
+        on.ride_again={ride_again()}
+      />
     </section>
     <section class="panel whole" aria-label="Every turn">
       <h3>"Every turn, and what you gained by it"</h3>

@@ -1,0 +1,203 @@
+import json
+import test_tabs { BrowserTab, becomes_true, css, role, wait }
+import ./book/cases {
+  await_stewards, first_turns, load, no_races, open_book, quiet_tab, race_a, race_b, rows, run,
+  start_another, three_races, totals, written,
+}
+import ./book/old_review { open_old }
+import ./helpers { positions, pressure, saved_race, vent }
+
+const ride_again = "Ride again from here"
+const row_of_a = "Race 1 Mad Jack Won by 17 +5.3 +10.8 0.54"
+
+fn saved_practice(tab: BrowserTab) -> Practice {
+  json.try_decode<Practice>(tab.stored(:tab, "practice") else "") else panic("no practice is saved")
+}
+
+fn label(tab: BrowserTab) -> List<Text> { tab.texts(css("#practice")) }
+
+// Kettle's and Piston's unless they're home, and then Cinder's and Rivet's.
+fn heats(tab: BrowserTab) -> List<Text> {
+  tab.texts(css(".horse-card:has(.order) .heat")) + tab.texts(css(".rival-horse .heat"))
+}
+
+fn ask_stewards(tab: BrowserTab) {
+  expect becomes_true(10s, () => tab.is_visible("Ask the stewards"))
+  tab.click("Ask the stewards")
+  await_stewards(tab)
+}
+
+fn review_of(race: SavedRace) -> BrowserTab {
+  tab = quiet_tab()
+  run(tab, race)
+  ask_stewards(tab)
+  tab
+}
+
+fn inspect(tab: BrowserTab, turn: Int) { tab.type(css(".stepper input"), "{turn - 1}") }
+
+fn ride_from(tab: BrowserTab, turn: Int) {
+  inspect(tab, turn)
+  tab.click(ride_again)
+}
+
+// Takes these turns on the page. Nothing can load the wheel, so each is taken up again from just
+// before until it falls as written.
+fn ride(tab: BrowserTab, turns: Str) {
+  for wanted in written(:jack, [turns]).turns {
+    (before, runner) = (saved_practice(tab), wanted.move.runner)
+    loop {
+      if runner.side == :you {
+        expect becomes_true(10s, () => tab.is_visible("Your turn"))
+        tab.click(match wanted.move.order {
+          :stride(level) => pressure(runner.name, level)
+          :vent => vent(runner.name)
+        })
+      }
+
+      expect becomes_true(10s, () => saved_practice(tab) != before)
+      taken = saved_practice(tab).race.replay().turns[before.race.turns.size]
+      expect taken.decision.move == wanted.move
+      if taken.hiccuped() == (wanted.slot == 0) { break }
+      tab.store(:tab, "practice", json.encode(before), is_heard: false)
+      tab.reload()
+    }
+  }
+}
+
+fn ride_to_finish(tab: BrowserTab) {
+  while tab.count(css(".finish")) == 0 {
+    tab.click(pressure(if tab.count(css(".kettle .order")) > 0 { "kettle" } else { "piston" }, 2))
+    wait(6s)
+  }
+}
+
+test "a practice keeps just the turns before its own, with their spins" {
+  (race, at) = (each(race_a(), race_b()), each(0..17))
+  made = Practice.of(race.rival, race.replay(), at)
+  expect made == Practice { from_turn: at + 1, race: first_turns(race, at) }
+  expect json.decode<Practice>(json.encode(made)) == made
+}
+
+test "case 1: only my own turns can be ridden again, from the field that they had" with test_tabs {
+  set_time_limit(120s)
+  tab = review_of(race_a())
+  for turn in 1..=17 {
+    inspect(tab, turn)
+    expect tab.is_visible(ride_again) == (turn % 2 == 1)
+  }
+
+  inspect(tab, 9)
+  reviewed = tab.name_of(css(".inspector > svg"))
+  expect label(tab) == []
+  tab.click(ride_again)
+  expect label(tab) == ["Practice from turn 9"] and positions(tab) == reviewed
+  expect tab.texts(css(".stage h2")) == ["Your turn", "Mad Jack"]
+  expect reviewed == "Kettle is at 16. Piston is at 6. Cinder is at 4. Rivet is at 11."
+  expect heats(tab) == ["Heat 10", "Heat 4", "Heat 8", "Heat 8"]
+  expect tab.texts(css(".piston .odds"))[2] == "35% hiccup"
+  ride(tab, "Piston 3")
+  expect becomes_true(3s, () => {
+    tab.is_visible("Piston gallops to 11, and jostles Rivet back 1.")
+      and positions(tab) == "Kettle is at 16. Piston is at 11. Cinder is at 4. Rivet is at 10."
+  })
+}
+
+test "case 2: the same order is spun afresh, and that spin outlasts a reload" with test_tabs {
+  set_time_limit(120s)
+  tab = review_of(race_a())
+  ride_from(tab, 17)
+  expect tab.texts(css(".piston .odds"))[2] == "65% hiccup"
+  ride(tab, "Piston 3, hiccup")
+  spun = saved_practice(tab)
+  tab.reload()
+  expect label(tab) == ["Practice from turn 17"] and saved_practice(tab) == spun
+  expect tab.texts(css("[role=log] p"))[1]
+    == "Hic! Piston misfires at 65%, and kicks Cinder back 4."
+  expect positions(tab) == "Kettle is home. Piston is at 15. Cinder is at 9. Rivet is at 10."
+}
+
+fn grades(tab: BrowserTab, count: Int) -> List<Text> {
+  List.filled_by(count, i => {
+    inspect(tab, i + 1)
+    tab.texts(css(".findings p")).join(" ")
+  })
+}
+
+test "cases 3 and 4: a practice is reviewed whole, isn't entered, and can be ridden again"
+    with test_tabs {
+  set_time_limit(240s)
+  tab = review_of(race_a())
+  first_grades = grades(tab, 16)
+  ride_from(tab, 17)
+  ride(tab, "Piston vents; Cinder 4; Piston 3")
+  for _ in ["before a reload", "after it"] {
+    ask_stewards(tab)
+    expect label(tab) == ["Practice from turn 17"]
+    expect tab.texts(css(".review h2")) == ["Won on merit"]
+    expect tab.texts(css(".summary"))[0].starts_with("You beat Mad Jack by 13 lengths.")
+    expect tab.texts(css(".account :is(.total, .rest) dd")) == ["+6.6", "+5.0", "+1.4", "+13.0"]
+    expect tab.count(css(".chart .turn")) == 19 and grades(tab, 16) == first_grades
+    inspect(tab, 17)
+    expect tab.texts(css(".choice .grade")) == ["Mistake"]
+    tab.scroll_by(css("div:has(> table)"), 0.0, 1000.0)
+    expect tab.texts(css("tbody tr[aria-rowindex='18'] :is(td:first-child, td:nth-child(7))"))
+      == ["Turn 17", "−2.5"]
+
+    open_book(tab)
+    expect rows(tab) == [row_of_a] and label(tab) == []
+    open_old(tab, 1)
+    expect tab.count(css(".chart .turn")) == 17 and label(tab) == []
+    tab.reload()
+  }
+
+  ask_stewards(tab)
+  ride_from(tab, 19)
+  expect label(tab) == ["Practice from turn 19"] and tab.is_visible("Your turn")
+  expect positions(tab) == "Kettle is home. Piston is at 15. Cinder is at 17. Rivet is at 10."
+  expect heats(tab)[0] == "Heat 0" and tab.texts(css(".piston .odds"))[2] == "15% hiccup"
+}
+
+test "case 5: a race from the book can be ridden again, and leaving that is no loss"
+    with test_tabs {
+  set_time_limit(240s)
+  first = three_races()
+  wait(100ms)
+  tab = quiet_tab()
+  open_book(tab)
+  open_old(tab, 3)
+  expect tab.texts(css(".chart .count")) == ["Turn", "1", "2", "3", "4", "5", "6"]
+  ride_from(tab, 3)
+  expect label(tab) == ["Practice from turn 3"] and label(first) == []
+  expect tab.texts(css(".stage h2")) == ["Your turn", "Miss Pym"]
+  expect positions(tab)
+    == "Kettle is in the gate. Piston is at 4. Cinder is in the gate. Rivet is in the gate."
+  expect heats(tab) == ["Heat 0", "Heat 2", "Heat 4", "Heat 0"]
+
+  ride(tab, "Piston 1")
+  tab.click("New race")
+  expect not tab.has_text(role(:dialog), "gives up") and not tab.has_text(role(:dialog), "loss")
+  tab.click("Race The Engine")
+  expect label(tab) == [] and tab.texts(css(".to-run")) == ["Left to run: you 40, The Engine 40"]
+  tab.reload()
+  expect label(tab) == []
+  open_book(tab)
+  expect totals(tab)[..3] == ["1 won, 2 lost", "−1.4", "+2.0"]
+  tab.click("Back to the race")
+  ride_to_finish(tab)
+  open_book(tab)
+  expect rows(tab).size == 4 and rows(tab)[0].starts_with("Race 4 The Engine")
+}
+
+test "case 6: a practice from turn 1 is a whole race, and still isn't entered" with test_tabs {
+  set_time_limit(240s)
+  tab = review_of(race_b())
+  ride_from(tab, 1)
+  expect label(tab) == ["Practice from turn 1"] and heats(tab) == List<Text>.filled(4, "Heat 0")
+  expect positions(tab)
+    == "Kettle is in the gate. Piston is in the gate. Cinder is in the gate. Rivet is in the gate."
+  ride_to_finish(tab)
+  start_another(tab)
+  open_book(tab)
+  expect rows(tab) == ["Race 1 Miss Pym Lost by 18 −6.0 −11.4 0.67"]
+}

@@ -15,6 +15,7 @@ header { display: flex; align-items: center; gap: 0.5rem }
 h1 { margin: 0 auto 0 0; font-size: clamp(1.05rem, 3vw, 1.9rem); line-height: 1.1 }
 header [aria-pressed=true]:not(:hover) { background: none }
 h1 em { display: inline-block; color: var(--brass); transform: translateY(-0.1em) rotate(-3deg) }
+main:has(> :global(.practice)) { --practice-height: 2rem }
 .alert { margin: 0.5rem 0 }
 
 @media (max-width: 760px) {

@@ -7,7 +7,12 @@ import ./rules/rival { Rival }
 pub view NewRaceDialog(on.close) {
   <dialog.Dialog aria-label="Choose a rival" on.close={on.close()}>
     <h2>"Choose a rival"</h2>
-    if game.is_under_way {
+    if game.is_under_way and game.practice is not none {
+      <p>
+        <strong>"This gives up the race that you left for this practice."</strong>
+        " That race goes in the form book as a loss, and the practice doesn’t count."
+      </p>
+    } else if game.is_under_way {
       <p>
         <strong>"This gives up the race that you’re in."</strong>
         " It goes in the form book as a loss."

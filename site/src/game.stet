@@ -82,7 +82,7 @@ pub fn ride_again(against: Rival, run: Race, at: Int) {
   clear_track()
 }
 
-fn leave_practice() {
+pub fn leave_practice() {
   if @practice is not none { save_practice(none) }
   clear_track()
 }

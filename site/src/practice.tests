@@ -93,6 +93,7 @@ test "case 1: only my own turns can be ridden again, from the field that they ha
   tab.click(ride_again)
   expect label(tab) == ["Practice from turn 9"] and positions(tab) == reviewed
   expect tab.texts(css(".stage h2")) == ["Your turn", "Mad Jack"]
+    and not tab.is_visible("Resume your race")
   expect reviewed == "Kettle is at 16. Piston is at 6. Cinder is at 4. Rivet is at 11."
   expect heats(tab) == ["Heat 10", "Heat 4", "Heat 8", "Heat 8"]
   expect tab.texts(css(".piston .odds"))[2] == "35% hiccup"
@@ -200,4 +201,90 @@ test "case 6: a practice from turn 1 is a whole race, and still isn't entered" w
   start_another(tab)
   open_book(tab)
   expect rows(tab) == ["Race 1 Miss Pym Lost by 18 −6.0 −11.4 0.67"]
+}
+
+// The book has A, and B is under way with this many turns when a practice of A begins.
+fn practice_during_a_race(turns: Int) -> BrowserTab {
+  tab = quiet_tab()
+  load(tab, race_a())
+  load(tab, first_turns(race_b(), turns))
+  open_book(tab)
+  open_old(tab, 1)
+  ride_from(tab, 17)
+  tab
+}
+
+test "a race that's under way waits through a whole practice, just as it was" with test_tabs {
+  set_time_limit(240s)
+  tab = practice_during_a_race(6)
+  waiting = saved_race(tab)
+  expect waiting.turns == first_turns(race_b(), 6).turns
+  ride(tab, "Piston 3")
+  tab.reload()
+  ask_stewards(tab)
+  tab.click("Resume your race")
+  wait(5s)
+  expect saved_race(tab) == waiting and label(tab) == []
+  expect tab.texts(css(".stage h2")) == ["Your turn", "Miss Pym"]
+  expect positions(tab)
+    == "Kettle is at 6. Piston is in the gate. Cinder is at 11. Rivet is in the gate."
+  open_book(tab)
+  expect rows(tab) == [row_of_a]
+}
+
+test "a rival who's thinking in a practice takes no turn in the race that waited" with test_tabs {
+  set_time_limit(240s)
+  tab = practice_during_a_race(6)
+  waiting = saved_race(tab)
+  ride(tab, "Piston vents")
+  wait(each(300ms, 1200ms))
+  tab.click("Resume your race")
+  wait(5s)
+  expect saved_race(tab) == waiting and tab.is_visible("Your turn")
+}
+
+test "New race gives up the race that waited, as it warns, and not the practice" with test_tabs {
+  set_time_limit(240s)
+  tab = practice_during_a_race(6)
+  ride(tab, "Piston vents")
+  tab.click("New race")
+  expect tab.is_visible("This gives up the race that you left for this practice.")
+  tab.click("Race The Engine")
+  open_book(tab)
+  expect rows(tab).size == 2 and rows(tab)[0].starts_with("Race 2 Miss Pym Gave up")
+  open_old(tab, 2)
+  expect tab.count(css(".chart .turn")) == 6
+}
+
+test "a damaged practice is dropped, and the tab's own race is left" with test_tabs {
+  tab = quiet_tab()
+  load(tab, first_turns(race_b(), 6))
+  (own, seen) = (saved_race(tab), positions(tab))
+  damaged = each(`{"from_turn":0,"race":{}}`, `{"race":{}}`, `{`)
+  tab.store(:tab, "practice", damaged, is_heard: false)
+  tab.reload()
+  expect label(tab) == [] and positions(tab) == seen and saved_race(tab) == own
+}
+
+test "a practice that a full browser refuses goes on, and isn't entered later" with test_tabs {
+  set_time_limit(240s)
+  tab = review_of(race_a())
+  tab.set_storage_full(true)
+  ride_from(tab, 17)
+  expect tab.screen().contains("couldn't be saved")
+  ride_to_finish(tab)
+  expect label(tab) == ["Practice from turn 17"]
+  tab.set_storage_full(false)
+  start_another(tab)
+  open_book(tab)
+  expect rows(tab) == [row_of_a]
+}
+
+test "an old save that's under way isn't entered because a practice has ended" with test_tabs {
+  tab = quiet_tab()
+  tab.store(:tab, "practice", json.encode(Practice { from_turn: 17, race: race_a() }))
+  load(tab, first_turns(race_b(), 6))
+  expect tab.is_visible("You win!") and saved_race(tab).turns.size == 6
+  open_book(tab)
+  expect tab.is_visible(no_races)
 }

@@ -2,7 +2,7 @@
 .stage {
   position: relative;
   container-type: inline-size;
-  max-width: max(760px, (100dvh - 272px) * 1200 / 526);
+  max-width: max(760px, (100dvh - 272px - var(--practice-height, 0px)) * 1200 / 526);
   margin: 0 auto 0.4rem;
 }
 

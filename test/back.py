@@ -4,7 +4,7 @@
 A test tab's Back always loads the page afresh, so this needs a real browser.
 """
 from support.chromium import open_tab
-from support.game import at_the_review, play_a_round, race, saved_race, store, wait_for_you
+from support.game import at_the_review, play_a_round, race, saved_practice, saved_race, store, wait_for_you
 
 # As the page is revived, this notes the heading that it draws first.
 WATCH_FOR_REVIVAL = """addEventListener('pageshow', () =>
@@ -79,6 +79,26 @@ def back_is_like_a_reload(tab, earlier, leave, later, heading):
     assert revived == reloaded, f"Back showed {revived}, but a reload shows {reloaded}"
 
 
+def back_keeps_a_practice_apart(tab):
+    """The page was left in a race, and is revived in a practice that a later visit began."""
+    store(tab, race("jack", 1, 14))
+    tab.visit("/")
+    wait_for_you(tab)
+    tab.run(WATCH_FOR_REVIVAL)
+    store(tab, race("jack", 1, 15))
+    tab.visit("/?again")
+    at_the_review(tab)
+    tab.click(".findings button")
+    label, begun = tab.text("#practice"), saved_practice(tab)
+
+    tab.run("history.go(-2)")
+    tab.wait_for("window.firstHeading")
+    assert tab.text("#practice") == label
+    tab.click(".order[aria-disabled=false]")
+    assert len(saved_practice(tab)["race"]["turns"]) >= begun["from_turn"]
+    assert saved_race(tab) == race("jack", 1, 15)
+
+
 with open_tab() as tab:
     back_takes_no_turn_back(tab)
     for earlier, leave in [
@@ -94,3 +114,4 @@ with open_tab() as tab:
         ]:
             print(f"left {leave.__name__}, and back to {heading!r}", flush=True)
             back_is_like_a_reload(tab, earlier, leave, later, heading)
+    back_keeps_a_practice_apart(tab)

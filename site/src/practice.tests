@@ -1,5 +1,6 @@
 import json
 import test_tabs { BrowserTab, becomes_true, css, role, wait }
+import ./book/book_screen { tab_to }
 import ./book/cases {
   await_stewards, first_turns, load, no_races, open_book, quiet_tab, race_a, race_b, rows, run,
   start_another, three_races, totals, written,
@@ -287,4 +288,46 @@ test "an old save that's under way isn't entered because a practice has ended" w
   expect tab.is_visible("You win!") and saved_race(tab).turns.size == 6
   open_book(tab)
   expect tab.is_visible(no_races)
+}
+
+test "a practice can be begun, ridden and left by keyboard" with test_tabs {
+  set_time_limit(240s)
+  tab = practice_during_a_race(6)
+  open_book(tab)
+  open_old(tab, 1)
+  tab_to(tab, ride_again)
+  tab.press("enter")
+  expect label(tab) == ["Practice from turn 9"] and tab.is_focused(css("#practice"))
+  tab.press("e")
+  expect saved_practice(tab).race.turns.size == 9
+  tab_to(tab, "Resume your race")
+  tab.press("enter")
+  tab.press("1")
+  expect label(tab) == [] and saved_race(tab).turns.size == 7
+}
+
+test "a practice opens with its label in sight, and fits a phone and a laptop" with test_tabs {
+  set_time_limit(240s)
+  tab = practice_during_a_race(6)
+  for (width, height) in [(390, 600), (320, 600), (1280, 720)] {
+    tab.resize(width, height)
+    open_book(tab)
+    open_old(tab, 1)
+    expect not tab.overflows_horizontally(css("html, .findings"))
+    tab.click(ride_again)
+    expect not tab.overflows_horizontally(css("html, .practice"))
+    shown = tab.bounding_box(css("#practice"))
+    expect 0.0 <= shown.y < 100.0 and shown.y + shown.height <= tab.bounding_box(css(".stage")).y
+  }
+
+  // On a laptop, the track makes room for the label.
+  controls = tab.bounding_box(css(".stable"))
+  expect controls.y + controls.height <= 700.0
+}
+
+test "random steps from a practice break nothing" with test_tabs {
+  set_time_limit(240s)
+  tab = practice_during_a_race(6)
+  tab.run_random_steps(40)
+  expect tab.is_visible("Form book")
 }

@@ -19,6 +19,10 @@ def saved_race(tab):
     return json.loads(tab.run("sessionStorage.race"))
 
 
+def saved_practice(tab):
+    return json.loads(tab.run("sessionStorage.practice"))
+
+
 def wait_for_you(tab):
     tab.wait_for("document.querySelector('.order[aria-disabled=false], .finish') != null")
 

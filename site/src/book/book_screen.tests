@@ -153,7 +153,7 @@ test "a long book has pages, and an old race leads back to its own" {
   expect not tab.overflows_horizontally(css("html"))
 }
 
-fn tab_to(tab: BrowserTab, target: Str) {
+pub fn tab_to(tab: BrowserTab, target: Str) {
   for _ in 0..20 {
     if tab.is_focused(target) { return }
     tab.press("tab")

@@ -72,17 +72,27 @@ pub fn start(chosen: Rival) {
     == if left.turns.size > 0 and left.field.winner() is none { 1 } else { 0 }
   claim before shelf.enter(given_up) { given_up == old @kept.value }
 
+  // No turn of a practice is carried into the new race.
+  claim before save(fresh) { fresh.turns.is_empty() }
+
   if @is_under_way { shelf.enter(@kept.value) }
   save(SavedRace { rival: chosen, id: page.uuid() })
   leave_practice()
 }
 
 pub fn ride_again(against: Rival, run: Race, at: Int) {
+  claim save_practice.calls.size == 1
+  claim before save_practice(latest) {
+    last Practice.of(against, run, at) returned begun and latest == some(begun)
+  }
+
   save_practice(Practice.of(against, run, at))
   clear_track()
 }
 
 pub fn leave_practice() {
+  claim before save_practice(latest) { latest is none }
+
   if @practice is not none { save_practice(none) }
   clear_track()
 }
@@ -124,15 +134,28 @@ fn take_turn(decision: Decision) {
   claim before wheel.spin(spun_for) { spun_for == decision }
   claim before SavedRace.plus(_, added) { last wheel.spin returned spun and added == spun }
 
-  // What's saved is the tab's own race with that turn added, so no earlier one is lost.
-  claim before SavedRace.plus(so_far, _) { so_far == old @kept.value }
+  // What's saved is the practice, or else the tab's own race, with that turn added. So no earlier
+  // one is lost.
+  spec ridden = old @kept_practice.value
+  claim before SavedRace.plus(so_far, _) { so_far == (ridden?.race else old @kept.value) }
   claim before save(latest) {
     last SavedRace.plus returned longer and longer == some(latest)
   }
 
+  claim before save_practice(latest) {
+    last SavedRace.plus returned some(longer)
+      and ridden is some(practice)
+      and latest == some(Practice { ..practice, race: longer })
+  }
+
+  // No turn of a practice reaches the tab's own race, or the form book.
+  claim if ridden is not none { save never called and shelf.enter never called }
+
   // The spin is saved before it's shown, so a reload can't take a hiccup back.
-  claim after SavedRace.plus(_, _) returned some(_) { save called }
-  claim before show(shown) { SavedRace.plus(_, shown) returned some(_) and save called }
+  claim after SavedRace.plus(_, _) returned some(_) { save called or save_practice called }
+  claim before show(shown) {
+    SavedRace.plus(_, shown) returned some(_) and (save called or save_practice called)
+  }
 
   // A race is entered with its last spin, and not before.
   claim shelf.enter.calls.size <= 1

@@ -71,7 +71,7 @@ pub proof fn a_saved_race_comes_back(rival: Rival, race: Race) {
   }
 }
 
-proof fn same_moves_and_spins_make_the_same_turns(one: Race, other: Race, at: Int) {
+pub proof fn same_moves_and_spins_make_the_same_turns(one: Race, other: Race, at: Int) {
   require 0 <= at < one.turns.size <= other.turns.size
   require every i, turn in one.turns {
     turn.decision.move == other.turns[i].decision.move and turn.slot == other.turns[i].slot

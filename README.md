@@ -35,7 +35,7 @@ Each tab keeps its own race, which outlasts a reload but not the tab. A spin is 
 - **Each race is entered once,** whatever you reload. A duplicated tab adds its own only if it ends with other turns: another move, another stop of the wheel, or more or fewer of them. So if one copy finishes and the other gives up, both are entered.
 - **The rows** are newest first, and numbered from the oldest. Pressing one opens its whole review. **Given away** is what your own choices cost, divided by your turns.
 - **The totals and the chart** are of the races that the stewards have finished with, against the rival that you choose or all three. So are "the latest ten". Figures are added up first and rounded once, with halves going up.
-- **The stewards** go through the book while it's open, and after a race has ended, but never during one with the book shut.
+- **The stewards** go through the book while it's open, and after a race has ended, but never while a race or a practice is being run with the book shut.
 - **Clear the book** empties it for every rival and tab, for good. A race that's under way is entered when it ends, even if a copy of it was given up at the same turn and then cleared.
 - **An entry that can't be read,** or whose turns break the rules, is left out and takes no number. The book says how many were. If the browser won't store an entry, the page says so and racing goes on. The tab tries again at its next entry or reload.
 
@@ -90,11 +90,13 @@ These are proved, for every call that returns. Each ends by saying where its pro
 - **The headline never contradicts the account,** about who won, which way judgment and luck went, or which of the three did most.
 - **The summary never contradicts the account.** It says which way judgment and luck each went and how far, and adds Unforeseen just when the stewards are baffled. The sentence before it, on who beat whom, is only tested, as is giving the shorter summary to a race that was given up.
 - **Each highlight** is your own strongest turn of its kind, and is left out only if you had none.
-- **A saved race comes back as it was,** with the same moves and spins. A turn is saved before it's shown, by adding it to the tab's race, which keeps its rival and every earlier turn. Writing to the browser's storage, reading it back, and that only New race starts over are just tested.
+- **A saved race comes back as it was,** with the same moves and spins. A turn is saved before it's shown, by adding it to the tab's practice or else its race, which keeps its rival and every earlier turn. Writing to the browser's storage, reading it back, and that only New race starts a race over are just tested.
 - **A race is handed to the form book as it ends:** with the spin that finishes it, or by the new race that gives it up if it has any turns. Its entry holds just the turns that were run. Storing it, entering an old save, and that reloads and duplicated tabs add nothing are only tested.
 - **The book lists each stored race once,** in the order that they ended and numbered from the oldest, unless it has been cleared or its turns break the rules. Its result is its own. Choosing a rival keeps just that rival's races, with their numbers.
 - **The book's figures are the reviews'.** Those that are worked out for a race are its review's judgment, luck, Unforeseen, margin, cost and hiccups, and it's a win only if both of your horses got home. The totals, the latest ten and each of the chart's points are sums of the reviewed races. Given away and the hiccups expected are rounded to the nearest, with halves going up. That the figures are stored with the right race, and that damaged ones fail their checksum and are worked out again, is only tested.
-- **Nothing in the book changes a race.** The compiler checks that only New race can start one, and that only the order buttons and the keys can give an order. It's proved that a key gives none while the book is open, and that the book is only cleared after you agree. That the order buttons aren't drawn there is only tested.
+- **Nothing in the book changes a race.** The compiler checks that only New race can start one, and that only the order buttons and the keys can give an order. It's proved that a key gives none while the book is open, that riding again doesn't save over the tab's race, and that the book is only cleared after you agree. That the order buttons aren't drawn there is only tested.
+- **A practice starts from the field of the turn that it's made from,** with the same earlier moves and spins, and that's the practice that's saved. That the button hands over the race, the rival and the turn that the review shows, and is only on your own turns, is only tested.
+- **No practice is entered in the form book.** A turn that's taken in one is never saved in the tab's race or handed to the book, beginning or leaving one does neither, and a new race starts with no turns. New race only ever gives up the tab's own race. That the book's figures stay the same, and that an old save is entered by its own turns and not a practice's, is only tested.
 - **Sound off means silence.** No sound is started while it's off, and the compiler checks that only the speaker can make one. One that has begun plays out, within about a second.
 
 These are only tested:
@@ -104,8 +106,9 @@ These are only tested:
 - That a review is of the race that was just run. Tests check that after every event.
 - All that the page shows: the odds and warnings on the buttons, the wheel, the horses' places, the commentary, the headline and the summary, the chart's lines, the account with its counts, each turn's options, and the table. Page tests read these back, for a race that's won and in part for one that's lost. They also count each side's hiccups over 100 turns, and cover reloads, second tabs, damaged saves and interrupted turns.
 - All that the form book shows, and that clearing it reaches every tab and lasts. Page tests read back the owner's eight cases, and cover the keyboard, narrow screens and a full browser. test/shared_book.py tries tabs that end races at once, a restart, Back and a browser that refuses the book, in Chromium. test/long_book.py times it with 500 races, which open in about a tenth of a second.
+- All that a practice shows, and that it outlasts a reload. Page tests read back the owner's six cases, and cover a race that waits, the keyboard, narrow screens, a damaged save and a full browser. test/pressable.py checks in Chromium that a race in the book is styled like a turn in a review.
 - That no tag, and no horse on the verge, covers a horse, a tag or the page's words once they've come to rest. Random crowds are tried all round the track, and measured in Chromium on both bends at three widths. They can still cover a number that's painted on the track.
-- That a page which Back revives shows the tab's race as it is now. A test tab can't revive one, so test/back.py does it in Chromium.
+- That a page which Back revives shows the tab's race or practice as it is now. A test tab can't revive one, so test/back.py does it in Chromium.
 - That the rival's moves and the review are the same when the browser won't start a worker. Each search is written once for both, and the compiler checks that only background.stet uses a worker. test/no_worker.py tries it in Chromium, with workers that are missing, forbidden or fail to load.
 - That sounds do start while the sound is on, and again when it's turned back on. test/sound.py counts them in Chromium.
 
@@ -117,7 +120,7 @@ Nothing tests how the sounds sound.
 |-|-|
 | rules/ | The race, the search and the review, with their claims. It has no vars or views |
 | app.stet | The page, and the claims about who may spin the wheel and when a sound may start |
-| game.stet, saved.stet | The race that's being run and how it's kept, with their claims |
+| game.stet, saved.stet, practice.stet | The race or practice that's being run and how it's kept, with their claims |
 | background.stet | Runs a search in a worker, or on the page if there's none |
 | sounds.stet, speaker.stet | The race's noises, and the one place that plays them |
 | track/ | The drawing of the course, the horses and the wheel, finding room in a crowd, and a turn's animation |

@@ -75,31 +75,39 @@ On other turns, "best" means the best expected margin that the search found, rat
 
 ## The rules that it keeps
 
-These are proved, for every call that returns. Each ends by saying where its proof stops, if that matters.
+These are proved, for every call that returns, apart from what's said to be tested. Two gaps run through them all. The proofs cover what the page works out, and not what it draws. They also stop short of the browser's storage, so it's only tested that a race, a practice or an entry is written to the right place, isn't overwritten, and is read back.
 
-- **Hiccups follow the odds, for both sides.** A move's percentage is exactly the share of the wheel's 20 slots that make it hiccup. A turn has one spin, which is one draw from all 20, and is added to the race as it falls. A stride goes nowhere just when it hiccups, so one at 0% always gains ground. That the browser's random numbers are even is taken on trust.
-- **The rival never sees a result in advance.** A spin needs a finished decision, and the rival takes at most one turn each time that it's called on. The compiler checks that only the wheel draws random numbers, apart from the browser's making an id for each race, that nothing can stand in for them, and that the wheel is only spun to take a turn.
+### The race
+
+- **Hiccups follow the odds, for both sides.** A move's percentage is exactly the share of the wheel's 20 slots that make it hiccup. Each turn has one spin, drawn from all 20, and that spin stands. A stride fails to gain ground only when it hiccups, so one at 0% never fails. That the browser's random numbers are even is taken on trust.
+- **The rival never sees a result in advance.** The wheel is only spun to take a turn, once the move has been chosen, and the rival can't try one move and then take another. Nothing else draws random numbers, apart from the browser's making an id for each race, and nothing can stand in for the wheel.
 - **The track follows How to play,** with the numbers that are given there: the strides, the odds, the heat, which orders are allowed, whom a hiccup kicks and how far, who is jostled and where to, whom a vent blows aside, and who wins. Nobody else's move touches a horse in the gate, at home or on the verge.
-- **Positions and pressure are whole numbers,** by their types, and no two horses share a place on the rail.
+- **Positions and pressure are whole numbers,** and no two horses share a place on the rail.
 - **More pressure is a longer stride and worse odds.** Less heat is better odds, and a vent leaves none.
-- **An unlucky spin never makes a mistake.** The same decision gets the same grade, cost and judgment whichever slot comes up. Every allowed move is weighed, by a search that's asked to go four turns deep. A choice costs what's given above, is graded best just when that's nothing, and otherwise by the limits above. The search's expected margins are only tested.
-- **A sure win is always graded best, and passing them all up never is.** The stewards find just the moves that are sure wins, over every slot and every reply, and rank them first, with each group in order of expected margin.
-- **The Engine's choice is always graded best,** and it never passes up a sure win, but plays one with the highest expected margin. Every rival has a move until the race is over. That the page plays the choice of the rival that you picked is only tested.
+- **A saved race comes back as it was,** with the same moves and spins. Each turn is sent to be saved before it's shown, along with the rival and every earlier turn.
+- **Sound off means silence.** No sound is started while it's off. One that has begun plays out, within about a second.
+
+### The review
+
+- **An unlucky spin never makes a mistake.** The same decision gets the same grade, cost and judgment whichever slot comes up. Every allowed move is weighed, and costs and grades follow How the review works. The expected margins that they start from are only tested.
+- **A sure win is always graded best, and passing them all up never is.** The stewards find every sure win, call nothing else one, and list them first.
+- **The Engine's choice is always graded best.** If it has sure wins, it plays one with the highest expected margin. Every rival has a move until the race is over. That the page plays the choice of the rival that you picked is only tested.
 - **No choice can earn luck.** Over the 20 slots, a move's luck averages to within 0.05 lengths of zero. A move with no risk has none.
 - **The chart and the account agree.** Each of the chart's points is the sum of the turns so far, and the account's two totals are the sums of them all. Each gain goes to the right side and the right line, and the margin is the real one. Unforeseen is whatever is left, so no proof says that it's small.
 - **The headline never contradicts the account,** about who won, which way judgment and luck went, or which of the three did most.
-- **The summary never contradicts the account.** It says which way judgment and luck each went and how far, and adds Unforeseen just when the stewards are baffled. The sentence before it, on who beat whom, is only tested, as is giving the shorter summary to a race that was given up.
+- **The summary never contradicts the account.** It says which way judgment and luck each went and how far, and adds Unforeseen just when the stewards are baffled. The sentence on who beat whom is only tested, as is giving the shorter summary to a race that was given up.
 - **Each highlight** is your own strongest turn of its kind, and is left out only if you had none.
-- **A saved race comes back as it was,** with the same moves and spins. A turn is saved before it's shown, by adding it to the tab's practice or else its race, which keeps its rival and every earlier turn. Writing to the browser's storage, reading it back, and that only New race starts a race over are just tested.
-- **A race is handed to the form book as it ends:** with the spin that finishes it, or by the new race that gives it up if it has any turns. Its entry holds just the turns that were run. Storing it, entering an old save, and that reloads and duplicated tabs add nothing are only tested.
-- **The book lists each stored race once,** in the order that they ended and numbered from the oldest, unless it has been cleared or its turns break the rules. Its result is its own. Choosing a rival keeps just that rival's races, with their numbers.
-- **The book's figures are the reviews'.** Those that are worked out for a race are its review's judgment, luck, Unforeseen, margin, cost and hiccups, and it's a win only if both of your horses got home. The totals, the latest ten and each of the chart's points are sums of the reviewed races. Given away and the hiccups expected are rounded to the nearest, with halves going up. That the figures are stored with the right race, and that damaged ones fail their checksum and are worked out again, is only tested.
-- **Nothing in the book changes a race.** The compiler checks that only New race can start one, and that only the order buttons and the keys can give an order. It's proved that a key gives none while the book is open, that riding again doesn't save over the tab's race, and that the book is only cleared after you agree. That the order buttons aren't drawn there is only tested.
-- **A practice starts from the field of the turn that it's made from,** with the same earlier moves and spins, and that's the practice that's saved. That the button hands over the race, the rival and the turn that the review shows, and is only on your own turns, is only tested.
-- **No practice is entered in the form book.** A turn that's taken in one is never saved in the tab's race or handed to the book, beginning or leaving one does neither, and a new race starts with no turns. New race only ever gives up the tab's own race. That the book's figures stay the same, and that an old save is entered by its own turns and not a practice's, is only tested.
-- **Sound off means silence.** No sound is started while it's off, and the compiler checks that only the speaker can make one. One that has begun plays out, within about a second.
 
-These are only tested:
+### The book and practice
+
+- **A race is handed to the form book as it ends:** with its last spin, or when New race gives it up with at least one turn taken. An entry that's made from a race holds just the turns that were run.
+- **Each race is in the book once, until you clear it.** The proved part is that every stored entry is listed once, with its own result, unless it's cleared or can't be read. They're numbered in order of their recorded times, and keep those numbers when you choose a rival. "Clear the book" does nothing until you agree. The rest is only tested: that different races get separate entries and the right times, that an old save is entered, that a reload or a duplicated tab adds no repeat, and that nothing else removes an entry.
+- **The book's figures are the reviews'.** A race has its review's judgment, luck, Unforeseen, margin, cost and hiccups, and is a win only if both of your horses got home. The totals, the latest ten and each of the chart's points are sums of the reviewed races. Given away and the hiccups expected are rounded to the nearest, with halves going up. That the figures are kept with the right race, and that damaged ones are worked out again, is only tested.
+- **Nothing in the book changes a race.** The proved part is that the book's own screens can't start a race or give an order, and that a key gives none while the book is open. That opening it, leaving it or riding again leaves your race as it was is only tested, as is hiding the order buttons there.
+- **A practice starts from the field of the turn that it's made from,** with the same earlier moves and spins. That the button is only on your own turns, and uses the race, the rival and the turn that the review shows, is only tested.
+- **No practice is entered in the form book.** The proved part is that beginning one, taking a turn in one or leaving one hands nothing to the book. New race only gives up the tab's own race, and starts the next with no turns. It's only tested that a practice is stored apart from that race, that an old save is entered by its own turns, and that the book's figures stay the same.
+
+### Only tested
 
 - The search's expected margins, which are compared with endings worked by hand, two turns deep with a slow model that spins every slot, and four turns deep with one that weighs both results. The estimate at the end of the search is a rule of thumb, which the models share.
 - How Mad Jack and Miss Pym choose.

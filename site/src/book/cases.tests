@@ -1,4 +1,4 @@
-// The three races that the owner wrote out, and steps that the form book's tests share.
+// The races that the owner wrote out, and steps that the form book's tests share.
 import json
 import test_tabs { BrowserTab, becomes_true, css, open_blank_tab, wait }
 import ../helpers { clean, pressure, red, saved_race }
@@ -24,6 +24,24 @@ pub fn race_b() -> SavedRace {
 
 pub fn race_c() -> SavedRace {
   written(:pym, ["Piston 2; Cinder 4, hiccup; Kettle 4, hiccup; Rivet 2; Kettle 2; Rivet vents"])
+}
+
+pub fn race_d() -> SavedRace {
+  written(:jack, [
+    "Kettle 3; Cinder 4; Kettle 1; Rivet 4; Kettle 4; Cinder 4; Kettle 4; Rivet 4; Piston 4",
+    "Cinder 4; Piston 4; Cinder vents; Piston 4; Cinder 4; Piston 1, hiccup; Rivet 4, hiccup",
+    "Piston vents; Rivet vents; Piston 1",
+  ])
+}
+
+pub fn race_e() -> SavedRace {
+  written(:jack, [
+    "Kettle 3, hiccup; Cinder 4, hiccup; Piston 3; Rivet 4; Kettle 4; Cinder 4, hiccup",
+    "Piston 4, hiccup; Rivet 4; Kettle vents; Cinder 4; Piston vents; Cinder vents; Kettle 2",
+    "Cinder 4; Kettle 2; Cinder 4, hiccup; Kettle 4; Cinder 4, hiccup; Piston 4; Cinder vents",
+    "Piston 4; Cinder 4, hiccup; Piston vents; Cinder 4, hiccup; Piston 2; Cinder 4, hiccup",
+    "Kettle 2; Cinder vents; Piston 1, hiccup; Cinder 4; Piston 1",
+  ])
 }
 
 pub fn written(rival: Rival, lines: [Str]) -> SavedRace {

@@ -41,6 +41,10 @@ pub type Assessment {
   claim every later in 0..@options.size {
     every earlier in 0..later { may_precede(@options[earlier], @options[later]) }
   }
+  claim every move in @decision.field.moves() { @options.any(option => option.move == move) }
+  claim every option in @options {
+    option.is_sure_win == is_sure_win(@decision.field, option.move)
+  }
 
 spec fn may_precede(one: Prospect, other: Prospect) -> Bool {
   if one.is_sure_win == other.is_sure_win {
@@ -53,10 +57,6 @@ spec fn may_precede(one: Prospect, other: Prospect) -> Bool {
 pub fn assess(decision: Decision) -> Assessment {
   claim never uses Random
   claim result.decision == decision
-  claim every move in decision.field.moves() { result.options.any(option => option.move == move) }
-  claim every option in result.options {
-    option.is_sure_win == is_sure_win(decision.field, option.move)
-  }
 
   // The figures are those of a search four turns deep, from the field as it was before the spin.
   claim is_permutation(result.options, search.prospects(decision.field, 4))

@@ -1,12 +1,15 @@
 // The turns of yours that are most worth a second look. Each is given by its place in the race.
 import ./review { Note }
+import ./sure_win { passes_up_a_sure_win }
 
 pub type Highlight = costliest | good_but_unlucky | poor_but_lucky
 
 spec fn is_example(kind: Highlight, note: Note) -> Bool {
   note.side() == :you and match kind {
     :costliest => note.cost() > 0
-    :good_but_unlucky => note.cost() <= 5 and note.luck() < 0
+    :good_but_unlucky => note.cost() <= 5
+      and note.luck() < 0
+      and not passes_up_a_sure_win(note.turn.decision.field, note.turn.decision.move)
     :poor_but_lucky => 5 < note.cost() <= note.luck()
   }
 }
@@ -22,6 +25,11 @@ pub fn Highlight.find(self, notes: [Note]) -> Int? {
     every note in notes {
       if is_example(self, note) { ground(self, note) <= ground(self, notes[at]) }
     }
+  }
+
+  // However little it cost, you're never praised for a turn that passed up a sure win.
+  claim if self == :good_but_unlucky and result is some(at) {
+    not passes_up_a_sure_win(notes[at].turn.decision.field, notes[at].turn.decision.move)
   }
 
   candidates = List

@@ -32,6 +32,10 @@ pub spec fn is_sure_win(field: Field, move: Move) -> Bool {
   field.allows(move) and every_slot_wins(field, move, field.to_move, 3)
 }
 
+pub spec fn passes_up_a_sure_win(field: Field, move: Move) -> Bool {
+  not is_sure_win(field, move) and any other: Move { is_sure_win(field, other) }
+}
+
 // Whether the move's rider can be sure to win within `turns`, counting this one.
 pub fn wins_for_sure(field: Field, move: Move, turns: Int) -> Bool {
   claim if turns == 4 and field.allows(move) { result == is_sure_win(field, move) }

@@ -69,7 +69,7 @@ The chart numbers every tenth turn, or each one if there are fewer than ten.
 
 The headline credits whichever of the three did most for the winner. If Unforeseen is strictly greater than each of the others, it's "The stewards are baffled", and the summary adds what you gained or lost by it.
 
-A move is a **sure win** if its rider can win within those four turns, counting that one, however the wheel falls and whatever the other side does. For either rider, every sure win is best and costs nothing. Any other move on that turn costs what its expected margin falls short of the highest among the sure wins, but at least 0.1 lengths. The options list the sure wins first, marked "sure win", and if the rider passed them up, the finding names the first.
+A move is a **sure win** if its rider can win within those four turns, counting that one, however the wheel falls and whatever the other side does. For either rider, every sure win is best and costs nothing. Any other move on that turn costs what its expected margin falls short of the highest among the sure wins, but at least 0.1 lengths. The options list the sure wins first, marked "sure win", and if the rider passed them up, the finding names the first. Such a turn is never highlighted as "Good call, bad spin", however little it cost. That goes to the strongest of your other turns that qualify, if there is one.
 
 On other turns, "best" means the best expected margin that the search found, rather than the best chance of winning. A certain win that's further off isn't recognized, and so can still be marked down. The Engine uses the same search, and plays a sure win with the highest expected margin if it has one, so it's always graded best.
 
@@ -96,7 +96,7 @@ These are proved, for every call that returns, apart from what's said to be test
 - **The chart and the account agree.** Each of the chart's points is the sum of the turns so far, and the account's two totals are the sums of them all. Each gain goes to the right side and the right line, and the margin is the real one. Unforeseen is whatever is left, so no proof says that it's small.
 - **The headline never contradicts the account,** about who won, which way judgment and luck went, or which of the three did most.
 - **The summary never contradicts the account.** It says which way judgment and luck each went and how far, and adds Unforeseen just when the stewards are baffled. The sentence on who beat whom is only tested, as is giving the shorter summary to a race that was given up.
-- **Each highlight** is your own strongest turn of its kind, and is left out only if you had none.
+- **Each highlight** is your own strongest turn of its kind, and is left out only if you had none. A turn that passed up a sure win is never the good call.
 
 ### The book and practice
 

@@ -2,7 +2,7 @@
 import ./horse { slot_count }
 import ./move { Move }
 import ./search { Prospect, Tenths }
-import ./sure_win { is_sure_win }
+import ./sure_win { is_sure_win, passes_up_a_sure_win }
 import ./turn { Decision, Turn }
 
 const stewards_depth = 4
@@ -72,6 +72,12 @@ pub fn Assessment.best(self) -> Prospect { @options[0] }
 
 spec fn has_sure_win(assessment: Assessment) -> Bool {
   assessment.options.any(option => option.is_sure_win)
+}
+
+pub fn Assessment.passed_up_a_sure_win(self) -> Bool {
+  claim result == passes_up_a_sure_win(@decision.field, @decision.move)
+
+  @best().is_sure_win and not @chosen.is_sure_win
 }
 
 // The ground that the choice gave away, compared with the best one.

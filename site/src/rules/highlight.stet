@@ -44,6 +44,7 @@ fn Highlight.strength(self, note: Note) -> Int {
   is_good = note.grade() is :best | :sound
   match self {
     :costliest => note.cost()
+    :good_but_unlucky if note.assessment.passed_up_a_sure_win() => 0
     :good_but_unlucky => if is_good { -note.luck() } else { 0 }
     :poor_but_lucky => if is_good or note.luck() < note.cost() { 0 } else { note.luck() }
   }

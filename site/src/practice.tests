@@ -7,6 +7,7 @@ import ./book/cases {
 }
 import ./book/old_review { open_old }
 import ./helpers { positions, pressure, saved_race, vent }
+import ./review/review_screen { what_best_means }
 
 const ride_again = "Ride again from here"
 const row_of_a = "Race 1 Mad Jack Won by 17 +5.3 +10.8 0.54"
@@ -137,6 +138,7 @@ test "cases 3 and 4: a practice is reviewed whole, isn't entered, and can be rid
     ask_stewards(tab)
     expect label(tab) == ["Practice from turn 17"]
     expect tab.texts(css(".review h2")) == ["Won on merit"]
+    expect tab.has_text(css(".method"), what_best_means)
     expect tab.texts(css(".summary"))[0].starts_with("You beat Mad Jack by 13 lengths.")
     expect tab.texts(css(".account :is(.total, .rest) dd")) == ["+6.6", "+5.0", "+1.4", "+13.0"]
     expect tab.count(css(".chart .turn")) == 19 and grades(tab, 16) == first_grades

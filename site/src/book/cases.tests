@@ -44,6 +44,15 @@ pub fn race_e() -> SavedRace {
   ])
 }
 
+pub fn race_f() -> SavedRace {
+  written(:jack, [
+    "Kettle 3; Cinder 4; Piston 4; Rivet 4; Kettle 2; Cinder 4; Kettle vents; Rivet 4, hiccup",
+    "Kettle 4; Cinder 4, hiccup; Piston vents; Cinder vents; Piston 4; Cinder 4; Kettle 4",
+    "Cinder 4, hiccup; Piston 3; Cinder 4; Piston vents; Rivet 4; Piston 2; Rivet vents; Piston 1",
+    "Rivet 4",
+  ])
+}
+
 pub fn written(rival: Rival, lines: [Str]) -> SavedRace {
   SavedRace { rival, turns: lines.join("; ").split(';').list().map(words => read_turn(words)) }
 }

@@ -1,5 +1,7 @@
 import test_tabs { BrowserTab, becomes_true, css, role }
 import ./figures { plain }
+import ../book/cases { load, open_book, quiet_tab, race_f, start_another }
+import ../book/old_review { open_old }
 import ../helpers { clean, open_race, red }
 import ../rules/field { stride }
 import ../rules/rival { Rival }
@@ -119,6 +121,20 @@ test "the account counts the hiccups, and those that the odds promised" {
   details = open_review(short_race()).texts(css(".account small"))
   expect details[2..4] == ["1 hiccup, 4.3 expected", "1 hiccup, 0.8 expected"]
   expect details[0].ends_with("of 9 best") and details[1].ends_with("of 8 best")
+}
+
+pub const what_best_means = "Sure wins aside, the best choice is the one with the best expected margin, which isn't always the one that's likeliest to win."
+
+test "the order that's likeliest to win can be a Mistake, and the review's foot says why" {
+  set_time_limit(120s)
+  tab = quiet_tab()
+  load(tab, race_f())
+  start_another(tab)
+  open_book(tab)
+  open_old(tab, 1)
+  tab.type(css(".stepper input"), "22")
+  expect tab.texts(css(".choice")) == ["Mistake Piston, pressure 3 was worth 3.5 lengths more."]
+  expect tab.has_text(css(".method"), what_best_means)
 }
 
 test "a new race leaves the review, even before the stewards have finished" {

@@ -71,7 +71,7 @@ The headline credits whichever of the three did most for the winner. If Unforese
 
 A move is a **sure win** if its rider can win within those four turns, counting that one, however the wheel falls and whatever the other side does. For either rider, every sure win is best and costs nothing. Any other move on that turn costs what its expected margin falls short of the highest among the sure wins, but at least 0.1 lengths. The options list the sure wins first, marked "sure win", and if the rider passed them up, the finding names the first. Such a turn is never highlighted as "Good call, bad spin", however little it cost. That goes to the strongest of your other turns that qualify, if there is one.
 
-On other turns, "best" means the best expected margin that the search found, rather than the best chance of winning. A certain win that's further off isn't recognized, and so can still be marked down. The Engine uses the same search, and plays a sure win with the highest expected margin if it has one, so it's always graded best.
+On other turns, "best" means the best expected margin that the search found, rather than the best chance of winning, and the foot of every review says so. A certain win that's further off isn't recognized, and so can still be marked down. The Engine uses the same search, and plays a sure win with the highest expected margin if it has one, so it's always graded best.
 
 ## The rules that it keeps
 

@@ -92,5 +92,8 @@ pub view Review(notes: List<Note>, race: Race, rival: Rival, children: view()) {
     <p class="method whole">
       "A move is a sure win if its rider can win within those four turns, counting that one, however the wheel falls and whatever the other side does. Every sure win is best, and costs nothing. Any other move on that turn costs what its expected margin falls short of the highest among them, but at least 0.1 lengths, and is graded by that as usual. The Engine always takes that highest sure win. A certain win that’s further off isn’t recognized."
     </p>
+    <p class="method whole">
+      "Sure wins aside, the best choice is the one with the best expected margin, which isn't always the one that's likeliest to win."
+    </p>
   </div>
 }

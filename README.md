@@ -9,10 +9,6 @@ It's a web page of HTML and SVG, written in Stet. Stet's pages are experimental,
     stet prove          # proves the claims
     stet release        # writes the site to site/dist
 
-## Open questions
-
-- You ride again from a race in the form book while another is under way. Nothing in the book may change that race, so it waits, and "Resume your race" goes back to it. New race gives it up as ever, and says so. Should starting the practice give it up instead?
-
 ## How to play
 
 On each turn, press one order for one of your two blue horses, or use the keys 1 to 5 and Q to T. Each button says whom it jostles or may kick, in red if that's your own horse. Point at an order to see it chalked on the track. The first stable to get both horses round the 20 lengths wins. You go first, and New race offers three rivals.
@@ -47,7 +43,7 @@ In any review, each of your own turns offers "Ride again from here", which takes
 - **"Practice from turn 9"** stands over the track, and over the practice's own review, which goes from turn 1. You can ride again from that too.
 - **It's never entered in the form book,** finished or not, and changes no figure there. Leaving one is no loss.
 - **A tab has one practice,** which outlasts a reload. Another practice or a new race ends it.
-- **A race that's under way waits for you,** just as it was. "Resume your race" ends the practice and goes back to it. New race gives that race up, and warns you first.
+- **A race that's under way waits for you,** just as it was. Starting a practice never gives it up. "Resume your race" ends the practice and goes back to it. New race gives that race up, and warns you first.
 
 ## Limits
 

@@ -79,6 +79,15 @@ pub fn quiet_tab() -> BrowserTab {
   tab
 }
 
+// As a browser's Duplicate does, this opens the page with a copy of all that the tab has stored.
+pub fn duplicate_of(original: BrowserTab) -> BrowserTab {
+  tab = open_blank_tab()
+  for key in original.stored_keys(:tab) { tab.store(:tab, key, original.stored(:tab, key)) }
+  tab.visit("/")
+  tab.set_frame_rate(4)
+  tab
+}
+
 // One with no id is as the page before the form book saved it, and is entered if it's finished.
 pub fn load(tab: BrowserTab, race: SavedRace) {
   without_id = `{"rival":` + json.encode(race.rival) + `,"turns":` + json.encode(race.turns) + "}"

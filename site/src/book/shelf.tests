@@ -1,8 +1,8 @@
 import json
 import test_tabs { BrowserTab, role, wait }
 import ./cases {
-  await_stewards, first_turns, load, no_races, open_book, rows, quiet_tab, race_a, race_b, race_c,
-  run, start_another, totals,
+  await_stewards, duplicate_of, first_turns, load, no_races, open_book, rows, quiet_tab, race_a,
+  race_b, race_c, run, start_another, totals,
 }
 import ../helpers { pressure, saved_race }
 
@@ -232,6 +232,40 @@ test "a tab that's duplicated in a race adds its own only if its turns differ" {
   for tab in tabs { start_another(tab) }
   open_book(tabs[0])
   expect rows(tabs[0]).size == 2
+}
+
+// Gives one order, and gives up before the rival answers.
+fn trot_and_give_up(tab: BrowserTab, horse: Str) {
+  tab.click(pressure(horse, 1))
+  start_another(tab)
+}
+
+test "a new tab that's duplicated before its first order enters one race, even after a reload" {
+  set_time_limit(120s)
+  first = quiet_tab()
+  if each(false, true) { first.reload() }
+  tabs = [first, duplicate_of(first)]
+  for tab in tabs { trot_and_give_up(tab, "kettle") }
+  for tab in tabs {
+    open_book(tab)
+    expect totals(tab)[0] == "0 won, 1 lost"
+    expect rows(tab).size == 1 and rows(tab)[0].starts_with("Race 1 Mad Jack Gave up")
+  }
+}
+
+test "a new tab's copy with another order adds a race, as does a separate tab with the same" {
+  set_time_limit(120s)
+  first = quiet_tab()
+  (second, horse) = if each(true, false) {
+    (duplicate_of(first), "piston")
+  } else {
+    (quiet_tab(), "kettle")
+  }
+
+  trot_and_give_up(first, "kettle")
+  trot_and_give_up(second, horse)
+  open_book(first)
+  expect rows(first).size == 2 and totals(first)[0] == "0 won, 2 lost"
 }
 
 // Returns false if either last stride hiccups. The rival thinks for 450ms and searches for 10.

@@ -1,5 +1,6 @@
 import json
 import test_tabs { BrowserTab, becomes_true, open_blank_tab, open_tab, wait }
+import ./book/cases { duplicate_of, quiet_tab, start_another }
 import ./helpers { clean, open_race, pressure, saved_race }
 import ./rules/field { stride }
 import ./rules/move { Side }
@@ -90,4 +91,34 @@ test "a race from before the form book opens as it was, and is given an id once"
   expect adopted.rival == :pym and adopted.turns == warm_race() and adopted.id != ""
   tab.reload()
   expect saved_race(tab) == adopted
+}
+
+type Prelude = nothing | reload | back | damaged_save | new_race
+
+fn go_through(tab: BrowserTab, prelude: Prelude) {
+  match prelude {
+    :nothing => {}
+    :reload => tab.reload()
+    :back => {
+      tab.visit("/?elsewhere")
+      tab.back()
+    }
+    :damaged_save => {
+      tab.store(:tab, "race", "?", is_heard: false)
+      tab.reload()
+    }
+    :new_race => start_another(tab)
+  }
+}
+
+test "however a tab came by its race, a duplicate has the same one, and a separate tab doesn't" {
+  set_time_limit(120s)
+  (tab, separate) = (quiet_tab(), quiet_tab())
+  prelude = Prelude.all[each(0..Prelude.all.size)]
+  go_through(tab, prelude)
+  go_through(separate, prelude)
+  duplicate = duplicate_of(tab)
+  for rider in [tab, duplicate, separate] { rider.click(pressure("kettle", 1)) }
+  expect saved_race(duplicate).id == saved_race(tab).id
+  expect saved_race(separate).id != saved_race(tab).id
 }

@@ -28,7 +28,7 @@ Each tab keeps its own race, which outlasts a reload but not the tab. A spin is 
 "Form book" in the header opens a record of your races, which every tab shares and which outlasts the browser. Keys give no orders there. A rival who was thinking still takes that turn, as under the rules dialog.
 
 - **A race is entered with its last spin.** Starting a new race gives up an unfinished one that has any turns. That's entered as a loss, with your lead at that moment as its margin.
-- **Each race is entered once,** whatever you reload. A duplicated tab adds its own only if it ends with other turns: another move, another stop of the wheel, or more or fewer of them. So if one copy finishes and the other gives up, both are entered.
+- **Each race is entered once,** whatever you reload. A duplicated tab adds its own only if it ends with other turns: another move, another stop of the wheel, or more or fewer of them. So if one copy finishes and the other gives up, both are entered. A new tab's race is saved as the page opens, so this holds before the first order too. Tabs that were opened separately make separate races, even with the same turns.
 - **The rows** are newest first, and numbered from the oldest. Pressing one opens its whole review. **Given away** is what your own choices cost, divided by your turns.
 - **The totals and the chart** are of the races that the stewards have finished with, against the rival that you choose or all three. So are "the latest ten". Figures are added up first and rounded once, with halves going up.
 - **The stewards** go through the book while it's open, and after a race has ended, but never while a race or a practice is being run with the book shut.

@@ -3,12 +3,20 @@
 import time
 
 from support.book import enter, give_up, old_save, rows, wait_until_stored
-from support.chromium import Tab, installation
+from support.chromium import Tab, installation, open_tab
 from support.game import play_a_round, race, store, wait_for_you
 
 REFUSE_RECORDS = """IDBObjectStore.prototype.put = () => {
   throw new DOMException('Full', 'QuotaExceededError')
 }"""
+
+# It's all one script, so that the rival has no time to answer.
+TROT_AND_GIVE_UP = """(async () => {
+  for (const button of ['.kettle .order', '[aria-label="New race"]', '[aria-label="Race Mad Jack"]']) {
+    document.querySelector(button).click()
+    await new Promise(done => setTimeout(done))
+  }
+})()"""
 
 
 def tabs_at_the_same_moment(browser):
@@ -70,6 +78,21 @@ def racing_goes_on_with_no_records_at_all(tab):
     rows(tab, 1)
     assert "wouldn’t open the form book" in tab.text(".book")
 
+
+def a_new_tab_and_its_duplicate_enter_one_race(first):
+    first.visit("/")
+    wait_for_you(first)
+    tabs = [first, first.duplicate()]
+    for tab in tabs:
+        wait_for_you(tab)
+        tab.run(TROT_AND_GIVE_UP)
+        wait_until_stored(tab)
+    for tab in tabs:
+        assert rows(tab, 1)[0].startswith("Race 1 Mad Jack Gave up")
+
+
+with open_tab() as tab:
+    a_new_tab_and_its_duplicate_enter_one_race(tab)
 
 with installation() as start:
     with start() as browser:

@@ -23,11 +23,11 @@ claim never uses Random except [wheel.spin]
 claim never uses wheel.spin except [game.take_turn]
 claim never uses game.take_turn except [game.choose, game.ride_for_rival]
 claim never uses Race.add except [game.take_turn, SavedRace.replay]
-claim never uses game.save except [game.start, game.take_turn, game.adopt_old_race]
+claim never uses game.save except [game.start, game.take_turn, game.name_race]
 claim never uses game.save_practice except [game.ride_again, game.take_turn, game.leave_practice]
 
 // A race is only entered as it ends, and the book is only cleared once you've agreed.
-claim never uses shelf.enter except [game.start, game.take_turn, game.adopt_old_race]
+claim never uses shelf.enter except [game.start, game.take_turn, game.name_race]
 claim before shelf.clear() { dialog.confirm returned true }
 
 // Sound off means silence, whichever handler or task wants to make a noise.

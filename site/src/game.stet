@@ -15,10 +15,8 @@ import ./track/playback { Playback }
 
 const thinking_time = 450ms
 
-var first_race = SavedRace { id: page.uuid() }
-
 // Each tab keeps its own race, so that two tabs never spin for the same turn.
-live kept = storage.slot("race", @first_race, area: :tab)
+live kept = storage.slot("race", SavedRace {}, area: :tab)
 
 // A practice is kept apart, so the tab's own race waits as it was, and only that is ever entered.
 live kept_practice = storage.slot<Practice?>("practice", none, area: :tab)
@@ -106,8 +104,9 @@ fn save(latest: SavedRace) { @kept.set(latest) }
 
 fn save_practice(latest: Practice?) { @kept_practice.set(latest) }
 
-// A race that was saved before there was a form book gets its id as it's opened.
-task adopt_old_race {
+// A new tab's race, or one from before the form book, gets its id as it's opened. That's saved at
+// once, since a duplicated tab only has what's stored.
+task name_race {
   run while @kept.value.id.is_empty()
 
   claim before save(named) {

@@ -7,7 +7,7 @@ import ./rules/turn { Decision, Slot, Turn }
 
 pub data SavedTurn is Json { move: Move, slot: Slot }
 
-// The id tells two races with the same turns apart. One from before the form book has none.
+// The id tells two races with the same turns apart. It's empty until the page names the race.
 pub data SavedRace is Json { rival: Rival = :jack, turns: List<SavedTurn> = [], id: Text = "" }
 
 pub fn SavedRace.of(rival: Rival, race: Race, id: Str = "") -> SavedRace {

@@ -44,13 +44,20 @@ class Browser:
 
 
 class Tab:
-    def __init__(self, browser):
+    def __init__(self, browser, target=None):
         self.browser, self.origin = browser, browser.origin
-        self.target = browser.send("Target.createTarget", {"url": "about:blank", "newWindow": True})
+        self.target = target or browser.send("Target.createTarget", {"url": "about:blank", "newWindow": True})
         self.session = browser.send("Target.attachToTarget", {"flatten": True, **self.target})
 
     def send(self, method, **params):
         return self.browser.send(method, params, self.session)
+
+    def duplicate(self):
+        """window.open copies the tab's storage, as Duplicate does."""
+        self.send("Runtime.evaluate", expression="void window.open(location.href)", userGesture=True)
+        targets = self.browser.send("Target.getTargets", {})["targetInfos"]
+        [opened] = [other for other in targets if other.get("openerId") == self.target["targetId"]]
+        return Tab(self.browser, {"targetId": opened["targetId"]})
 
     def close(self):
         self.browser.send("Target.closeTarget", self.target)

@@ -2,7 +2,7 @@ import json
 import test_tabs { BrowserTab, role, wait }
 import ./cases {
   await_stewards, duplicate_of, first_turns, load, no_races, open_book, rows, quiet_tab, race_a,
-  race_b, race_c, run, start_another, totals,
+  race_b, race_c, race_d, run, start_another, totals,
 }
 import ../helpers { pressure, saved_race }
 
@@ -73,6 +73,32 @@ test "case 7: clearing asks first, empties every tab for good, and spares a race
   run(second, SavedRace { ..race_b(), id: under_way.id })
   await_stewards(first)
   expect rows(first) == ["Race 1 Miss Pym Lost by 18 −6.0 −11.4 0.67"]
+}
+
+const not_cleared = "The book couldn’t be cleared, because the browser wouldn’t store the change."
+
+test "a clear that a full browser refuses says so, changes nothing, and hides no later race" {
+  set_time_limit(240s)
+  (first, second) = (quiet_tab(), quiet_tab())
+  run(first, race_a())
+  open_book(first)
+  first.set_storage_full(true)
+  clear_book(first)
+  first.set_storage_full(false)
+  run(second, race_d())
+  open_book(second)
+  await_stewards(first)
+  both: List<Text> = [
+    "Race 2 Mad Jack Won by 9 +9.7 −4.8 0.07",
+    "Race 1 Mad Jack Won by 17 +5.3 +10.8 0.54",
+  ]
+  expect rows(first) == both and rows(second) == both
+  expect first.texts(role(:alert)) == [not_cleared] and not second.is_visible(role(:alert))
+  for tab in [first, second] {
+    tab.reload()
+    open_book(tab)
+    expect rows(tab) == both
+  }
 }
 
 test "a cleared race stays out when a tab stores it late, and its review closes" {

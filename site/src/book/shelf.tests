@@ -1,4 +1,5 @@
 import json
+import random
 import test_tabs { BrowserTab, role, wait }
 import ./cases {
   await_stewards, duplicate_of, first_turns, load, no_races, open_book, rows, quiet_tab, race_a,
@@ -292,6 +293,51 @@ test "a new tab's copy with another order adds a race, as does a separate tab wi
   trot_and_give_up(second, horse)
   open_book(first)
   expect rows(first).size == 2 and totals(first)[0] == "0 won, 2 lost"
+}
+
+type Step = give_up | clear | refused_clear | reload
+
+test "whichever tab enters, clears or reloads, with room or none, both list the races that stand" {
+  set_time_limit(480s)
+  var rng = random.new(each(1, 2)), standing = 0
+  tabs = [quiet_tab(), quiet_tab()]
+  for tab in tabs { open_book(tab) }
+
+  // Each tab takes every kind of step, and gives up three races.
+  var steps = [Step.give_up, :give_up, :give_up, :clear, :refused_clear, :reload].flat_map(step => [
+    (0, step),
+    (1, step),
+  ])
+  rng.shuffle(edit steps)
+  for (which, step) in steps {
+    tab = tabs[which]
+    match step {
+      :give_up => {
+        tab.click("Back to the race")
+        trot_and_give_up(tab, "kettle")
+        open_book(tab)
+        standing += 1
+      }
+      :clear => {
+        clear_book(tab)
+        expect not tab.is_visible(role(:alert))
+        standing = 0
+      }
+      :refused_clear => {
+        tab.set_storage_full(true)
+        clear_book(tab)
+        tab.set_storage_full(false)
+        if not tab.is_visible(not_cleared) { standing = 0 }
+      }
+      :reload => {
+        tab.reload()
+        open_book(tab)
+      }
+    }
+
+    for reader in tabs { await_stewards(reader) }
+    expect rows(tabs[0]).size == standing and rows(tabs[1]) == rows(tabs[0])
+  }
 }
 
 // Returns false if either last stride hiccups. The rival thinks for 450ms and searches for 10.

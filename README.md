@@ -32,7 +32,7 @@ Each tab keeps its own race, which outlasts a reload but not the tab. A spin is 
 - **The rows** are newest first, and numbered from the oldest. Pressing one opens its whole review. **Given away** is what your own choices cost, divided by your turns.
 - **The totals and the chart** are of the races that the stewards have finished with, against the rival that you choose or all three. So are "the latest ten". Figures are added up first and rounded once, with halves going up.
 - **The stewards** go through the book while it's open, and after a race has ended, but never while a race or a practice is being run with the book shut.
-- **Clear the book** empties it for every rival and tab, for good. A race that's under way is entered when it ends, even if a copy of it was given up at the same turn and then cleared.
+- **Clear the book** empties it for every rival and tab, for good. If the browser won't store that, nothing changes in any tab, and the page says that the book couldn't be cleared. A race that's under way is entered when it ends, even if a copy of it was given up at the same turn and then cleared.
 - **An entry that can't be read,** or whose turns break the rules, is left out and takes no number. The book says how many were. If the browser won't store an entry, the page says so and racing goes on. The tab tries again at its next entry or reload.
 
 ## Practice

@@ -30,6 +30,21 @@ pub view BookScreen(on.leave) {
 }
 
 view Races(on.leave) {
+  var is_clear_refused = false
+
+  action ask_to_clear() {
+    skip if running
+
+    @is_clear_refused = false
+    is_agreed = await dialog.confirm(
+      "Clear the form book?",
+      detail: "This removes every race, against every rival and in every tab. It can’t be undone.",
+      accept: "Clear it",
+      is_destructive: true,
+    )
+    if is_agreed { @is_clear_refused = not shelf.clear() }
+  }
+
   <div class="book">
     <header>
       <h2 tabindex="-1" autofocus>"Form book"</h2>
@@ -41,6 +56,11 @@ view Races(on.leave) {
       <RivalChoice/>
       <button class="ghost" on.click={ask_to_clear()}>"Clear the book"</button>
     </div>
+    if @is_clear_refused {
+      <p class="alert warning whole" role="alert">
+        "The book couldn’t be cleared, because the browser wouldn’t store the change."
+      </p>
+    }
     if shelf.left_out > 0 {
       <p class="alert warning whole" role="status">
         "{shelf.left_out.with_noun("race couldn’t be read, and is", "races couldn’t be read, and are")} left out."
@@ -62,18 +82,6 @@ view Races(on.leave) {
     }
     <dialog.ConfirmDialog/>
   </div>
-}
-
-action ask_to_clear() {
-  skip if running
-
-  is_agreed = await dialog.confirm(
-    "Clear the form book?",
-    detail: "This removes every race, against every rival and in every tab. It can’t be undone.",
-    accept: "Clear it",
-    is_destructive: true,
-  )
-  if is_agreed { shelf.clear() }
 }
 
 view RivalChoice() {

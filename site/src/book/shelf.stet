@@ -66,7 +66,10 @@ task empty_outbox {
   @outbox.set(Outbox {})
 }
 
-pub fn clear() {
-  @volume.change(it => it += 1)
+// Returns false, and changes nothing, if the browser won't store the new volume.
+pub fn clear() -> Bool {
+  // The slot would keep a volume that was refused, and this tab would then hide the others' races.
+  if not Storage.set(:local, volume_key, json.encode(latest_volume() + 1)) { return false }
   for key in @entries.all.keys() + @entries.unreadable { @entries.remove(key) }
+  true
 }

@@ -10,6 +10,10 @@ REFUSE_RECORDS = """IDBObjectStore.prototype.put = () => {
   throw new DOMException('Full', 'QuotaExceededError')
 }"""
 
+FILL_LOCAL_STORAGE = """for (let size = 1 << 23; size >= 1; size /= 2) {
+  try { localStorage.filler = (localStorage.filler ?? '') + 'x'.repeat(size) } catch {}
+}"""
+
 # It's all one script, so that the rival has no time to answer.
 TROT_AND_GIVE_UP = """(async () => {
   for (const button of ['.kettle .order', '[aria-label="New race"]', '[aria-label="Race Mad Jack"]']) {
@@ -17,6 +21,11 @@ TROT_AND_GIVE_UP = """(async () => {
     await new Promise(done => setTimeout(done))
   }
 })()"""
+
+
+def clear(tab):
+    tab.click(".tools > .ghost")
+    tab.click(".confirm .danger")
 
 
 def tabs_at_the_same_moment(browser):
@@ -56,8 +65,7 @@ def back_brings_no_cleared_race_back(tab, other):
 
     other.visit("/")
     rows(other, 6)
-    other.click(".tools > .ghost")
-    other.click(".confirm .danger")
+    clear(other)
     other.text(".blank")
 
     tab.run("history.back()")
@@ -91,8 +99,30 @@ def a_new_tab_and_its_duplicate_enter_one_race(first):
         assert rows(tab, 1)[0].startswith("Race 1 Mad Jack Gave up")
 
 
+def a_clear_works_for_every_tab_or_none(first, second):
+    """A test tab can't fill local storage and leave room for records, or the reverse."""
+    enter(first, old_save("jack", 1, 15))
+    rows(first, 1)
+    first.run(FILL_LOCAL_STORAGE)
+    clear(first)
+    assert "couldn’t be cleared" in first.text(".book .alert")
+    enter(second, old_save("pym", 2, 15))
+    assert rows(first, 2) == rows(second, 2)
+
+    first.run("localStorage.removeItem('filler')")
+    first.run(REFUSE_RECORDS.replace(".put", ".delete"))
+    clear(first)
+    assert first.text(".blank") == second.text(".blank")
+    assert "couldn’t be cleared" not in first.text(".book")
+    enter(second, old_save("engine", 1, 15))
+    assert rows(first, 1) == rows(second, 1)
+
+
 with open_tab() as tab:
     a_new_tab_and_its_duplicate_enter_one_race(tab)
+
+with open_tab() as tab:
+    a_clear_works_for_every_tab_or_none(tab, Tab(tab.browser))
 
 with installation() as start:
     with start() as browser:

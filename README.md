@@ -29,6 +29,7 @@ Each tab keeps its own race, which outlasts a reload but not the tab. A spin is 
 
 - **A race is entered with its last spin.** Starting a new race gives up an unfinished one that has any turns. That's entered as a loss, with your lead at that moment as its margin.
 - **Each race is entered once,** whatever you reload. A duplicated tab adds its own only if it ends with other turns: another move, another stop of the wheel, or more or fewer of them. So if one copy finishes and the other gives up, both are entered. A new tab's race is saved as the page opens, so this holds before the first order too. Tabs that were opened separately make separate races, even with the same turns.
+- **Every tab lists the same races,** with no reload, even if something else has filled the site's local storage.
 - **The rows** are newest first, and numbered from the oldest. Pressing one opens its whole review. **Given away** is what your own choices cost, divided by your turns.
 - **The totals and the chart** are of the races that the stewards have finished with, against the rival that you choose or all three. So are "the latest ten". Figures are added up first and rounded once, with halves going up.
 - **The stewards** go through the book while it's open, and after a race has ended, but never while a race or a practice is being run with the book shut.
@@ -130,6 +131,6 @@ Nothing tests how the sounds sound.
 | track/ | The drawing of the course, the horses and the wheel, finding room in a crowd, and a turn's animation |
 | play/ | The race screen and its controls |
 | review/ | The review screen, and the claims about its headline and summary |
-| book/ | The form book. entry, listing and tally are its rules, with their claims, shelf stores it, and clerk has its races reviewed |
+| book/ | The form book. entry, listing and tally are its rules, with their claims, shelf stores it, bell tells other tabs, and clerk has its races reviewed |
 
 The page uses Stet's look, icons, dialog, shortcuts and data_table. It leaves out the shortcuts' help sheet, since each key is printed on its button, and tooltips, since a move's odds and effects have to be in sight on a touch screen too. A turn's choices are a small chart, and the account and the book's totals are sums, so none of those is a data_table.

@@ -118,11 +118,35 @@ def a_clear_works_for_every_tab_or_none(first, second):
     assert rows(first, 1) == rows(second, 1)
 
 
+def tabs_list_the_same_races_with_local_storage_full(browser):
+    """Each tab enters a race in turn, and it's the same after a clear that needs no more room."""
+    tabs = [Tab(browser) for _ in range(3)]
+    for tab in tabs:
+        tab.visit("/")
+    tabs[0].run("localStorage['form-book-volume'] = 1;" + FILL_LOCAL_STORAGE)
+    for _ in ["before the clear", "after it"]:
+        for count, rider in enumerate(tabs, start=1):
+            wait_for_you(rider)
+            rider.run(TROT_AND_GIVE_UP)
+            listed = [rows(tab, count) for tab in tabs]
+            assert all(other == listed[0] for other in listed), listed
+            for tab in tabs:
+                tab.click(".book header .primary")
+        tabs[0].click("#form-book")
+        clear(tabs[0])
+        for tab in tabs:
+            rows(tab, 0)
+            tab.click(".book header .primary")
+
+
 with open_tab() as tab:
     a_new_tab_and_its_duplicate_enter_one_race(tab)
 
 with open_tab() as tab:
     a_clear_works_for_every_tab_or_none(tab, Tab(tab.browser))
+
+with installation() as start, start() as browser:
+    tabs_list_the_same_races_with_local_storage_full(browser)
 
 with installation() as start:
     with start() as browser:

@@ -1,14 +1,16 @@
 // Where the form book is kept. Each race is a record of its own, so tabs can't undo each other.
 import json { Json }
 import storage
+import ./bell
 import ./entry { Entry, Findings, Volume }
 import ./listing
 import ../rules/race { Race }
 import ../saved { SavedRace }
 
+const records_name = "form-book"
 const volume_key = "form-book-volume"
 
-live entries = storage.records<Entry>("form-book", shows_notice: false)
+live entries = storage.records<Entry>(records_name, shows_notice: false)
 live volume = storage.slot<Volume>(volume_key, 0)
 
 pub live is_loading = @entries.is_loading
@@ -63,7 +65,25 @@ task empty_outbox {
   }
 
   await until @entries.is_saved
+  bell.ring()
   @outbox.set(Outbox {})
+}
+
+// Records hear of another tab's by way of local storage, so they miss any that are stored while
+// that's full. This gives them a moment, and then takes in what they missed.
+task catch_up {
+  run while bell.rings > 0
+  restart on bell.rings
+
+  await sleep(250ms)
+  await until not @entries.is_loading
+  files = await Storage.files("{records_name}/") else return
+  for (path, file) in files {
+    key = path[records_name.size + 1..]
+    if @entries.all.has(key) { continue }
+    missed = json.try_decode<Entry>(await Files.read_text(file) else "") else continue
+    if not missed.is_cleared(latest_volume()) { @entries.set(key, missed) }
+  }
 }
 
 // Returns false, and changes nothing, if the browser won't store the new volume.

@@ -10,6 +10,15 @@ def race(rival, pressure, count):
         for i, runner in enumerate(runners[:count])]}
 
 
+def race_a(count=17):
+    """The first `count` turns of the owner's race A. Pressure 0 is a vent, and a ! is a hiccup."""
+    runners = {"K": "kettle", "P": "piston", "C": "cinder", "R": "rivet"}
+    return {"id": f"a-{count}", "rival": "jack", "turns": [
+        {"move": {"runner": runners[turn[0]], "order": "vent" if turn[1] == "0" else {"stride": int(turn[1])}},
+         "slot": 0 if turn.endswith("!") else 19}
+        for turn in "K3 C4! K3 R4 K4 C4 P4 R4 K4 C4! P3! C0 P3 C4 P2 C4 P3".split()[:count]]}
+
+
 def store(tab, saved):
     tab.visit("/icon.svg")
     tab.run(f"sessionStorage.race = {json.dumps(json.dumps(saved))}")

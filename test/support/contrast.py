@@ -12,6 +12,8 @@ LUMINANCES = """async picture => {
     0.05 + 0.2126 * linear[bytes[4 * i]] + 0.7152 * linear[bytes[4 * i + 1]] + 0.0722 * linear[bytes[4 * i + 2]])
 }"""
 
+SETTLE = "document.getAnimations().forEach(animation => animation.finish())"
+
 # WCAG's least ratios for words and for marks.
 LEGIBLE, VISIBLE = 4.5, 3
 
@@ -39,7 +41,7 @@ def area_of(tab, selector, subject, margin):
 
 
 def picture_of(tab, area):
-    tab.run("document.getAnimations().forEach(animation => animation.finish())")
+    tab.run(SETTLE)
     picture = tab.send("Page.captureScreenshot", clip=area, optimizeForSpeed=True)["data"]
     return f"({LUMINANCES})('{picture}')"
 
@@ -74,3 +76,7 @@ def of_class(tab, selector, name):
 
 def of_pressing(tab, selector):
     return of_change(tab, selector, "part.ariaPressed = false", "part.ariaPressed = true")
+
+
+def of_focus(tab, selector):
+    return of_change(tab, selector, "part.focus({focusVisible: true, preventScroll: true})", "part.blur()")

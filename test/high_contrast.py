@@ -45,7 +45,8 @@ def a_chart():
         expect_plain(contrast.of_mark, line)
         expect_plain(contrast.of_mark, mark)
         look = on_part(tab, line, "const it = getComputedStyle(part); return [it.stroke, it.strokeDasharray != 'none']")
-        key = on_part(tab, mark, "const it = getComputedStyle(part); return [it.borderTopColor, it.borderTopStyle != 'solid']")
+        key = on_part(tab, mark, """const it = getComputedStyle(part)
+          return [it.borderTopColor, it.borderTopStyle == 'dashed' && it.backgroundColor != it.borderTopColor]""")
         if look != key:
             faults.append(f"{theme}: {line} is {look}, but its mark is {key}")
         looks.append(look)

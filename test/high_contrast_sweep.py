@@ -23,12 +23,13 @@ STATES = ["lit", "own", "chosen", "selected"]
 # Labels one part of each kind that hasn't been tried, and says what there is to see in it.
 FIND_PARTS = f"""(tried => {{
   const parts = [], isClear = color => /^(none|rgba\\(.*, 0\\))$/.test(color)
+  const isPressed = node => node.matches('[aria-pressed=true], [aria-current]')
   for (const part of (document.querySelector('dialog') ?? document.body).querySelectorAll('*')) {{
     const box = part.getBoundingClientRect(), style = getComputedStyle(part)
     if (box.width + box.height < 4 || !part.checkVisibility({{visibilityProperty: true}})
       || part.matches('{PICTURES}') || part.closest('.sr-only, [aria-disabled=true], :disabled')) continue
 
-    const name = node => [node.localName, ...node.classList].join('.') + (node.ariaPressed == 'true' ? ':pressed' : '')
+    const name = node => [node.localName, ...node.classList].join('.') + (isPressed(node) ? ':pressed' : '')
     const kind = [part.parentElement.parentElement, part.parentElement, part].map(name).join(' > ')
     if (tried.includes(kind)) continue
     tried.push(kind)
@@ -39,7 +40,7 @@ FIND_PARTS = f"""(tried => {{
       kind,
       has_words: [...part.childNodes].some(node => node.nodeType == Node.TEXT_NODE && node.data.trim()),
       is_mark: isPainted && !part.matches('{BACKDROPS}'),
-      is_pressed: part.ariaPressed == 'true',
+      is_pressed: isPressed(part),
       states: {json.dumps(STATES)}.filter(state => part.classList.contains(state)),
     }})
   }}
@@ -57,6 +58,7 @@ def ratios_of(part):
         yield "its paint", contrast.of_mark(tab, selector), VISIBLE
     if part["is_pressed"]:
         yield "being pressed", contrast.of_pressing(tab, selector), VISIBLE
+        yield "being pressed, under the pointer", contrast.of_pressing_under_the_pointer(tab, selector), VISIBLE
         yield "having the focus", contrast.of_focus(tab, selector), VISIBLE
     for state in part["states"]:
         yield f"being {state}", contrast.of_class(tab, selector, state), VISIBLE
@@ -82,6 +84,13 @@ def open_race(saved):
     wait_for_you(tab)
 
 
+def enter_copies(saved, count):
+    copies = [{**saved, "id": f"copy-{i}", "ended": "2027-01-01T00:00:00Z", "volume": 0} for i in range(count)]
+    tab.visit("/icon.svg")
+    tab.run(f"sessionStorage.unentered = {json.dumps(json.dumps({'entries': copies}))}")
+    tab.visit("/")
+
+
 with open_tab() as tab:
     tab.send("Emulation.setDeviceMetricsOverride", width=1280, height=800, deviceScaleFactor=1, mobile=False)
     open_race(race_a(8))
@@ -100,15 +109,21 @@ with open_tab() as tab:
     sweep("the finish")
     at_the_review(tab)
     sweep("the review")
-    rows(tab, 1)
+    tab.click(".findings button")
+    sweep("a practice")
+
+    enter_copies(race_a(1), 30)
+    rows(tab, 25)
     sweep("the book")
     tab.click(".tools > .ghost")
     tab.text(".confirm")
     sweep("clearing the book")
 
-    open_race(race_a())
-    at_the_review(tab)
-    tab.click(".findings button")
-    sweep("a practice")
+    tab.visit("/?again")
+    rows(tab, 25)
+    tab.run("Worker.prototype.postMessage = () => {}")
+    tab.click(".row-link")
+    tab.text(".conferring")
+    sweep("the stewards conferring")
 
 assert not faults, "\n" + "\n".join(faults)

@@ -75,7 +75,21 @@ def of_class(tab, selector, name):
 
 
 def of_pressing(tab, selector):
-    return of_change(tab, selector, "part.ariaPressed = false", "part.ariaPressed = true")
+    """Between a button that's pressed, or is the current page, and the same one when it isn't."""
+    return of_change(
+        tab, selector,
+        "part.was = [part.ariaPressed, part.ariaCurrent]; part.ariaPressed = part.ariaCurrent = null",
+        "[part.ariaPressed, part.ariaCurrent] = part.was")
+
+
+def of_pressing_under_the_pointer(tab, selector):
+    area_of(tab, selector, "part", margin=0)
+    x, y = on_part(tab, selector, "const box = part.getBoundingClientRect(); return [box.x + 8, box.y + 8]")
+    tab.send("Input.dispatchMouseEvent", type="mouseMoved", x=x, y=y)
+    tab.wait_for(f"document.querySelector({json.dumps(selector)}).matches(':hover')")
+    ratio = of_pressing(tab, selector)
+    tab.send("Input.dispatchMouseEvent", type="mouseMoved", x=0, y=0)
+    return ratio
 
 
 def of_focus(tab, selector):

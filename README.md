@@ -21,6 +21,8 @@ On each turn, press one order for one of your two blue horses, or use the keys 1
 
 A horse's tag gives its name, its heat and its place. One on the verge is drawn smaller, and tethered to a peg at its place, since in a crowd it may have to stand a little way off.
 
+A high-contrast theme that forces its own colors, light or dark, is followed everywhere but on the track and the horses. Marks then differ by shape: a lit mark of heat is filled, Luck's line is dashed, a hiccup is a ring, and a warning about your own horse is on a filled label.
+
 Each tab keeps its own race, which outlasts a reload but not the tab. A spin is saved before it's shown, so neither reloading nor Back takes it back. If the browser refuses to store it, the page says so and the race goes on.
 
 ## The form book

@@ -32,3 +32,16 @@ h1, h2, h3 { font-family: var(--font-heading) }
 .piston { --livery: #6c97f0 }
 .cinder { --livery: #e2493b }
 .rivet { --livery: #e0679a }
+
+/* A high-contrast theme wipes out any background that isn't one of its own colors, and leaves an
+   SVG's alone. So each sheet that draws a mark draws it again in those colors. */
+@media (forced-colors: active) {
+  /* The look exempts a chosen button from the theme, so any other sheet's colors would show. */
+  button:is([aria-pressed=true], [aria-current]) {
+    color: HighlightText !important;
+    background: Highlight !important;
+    border-color: Highlight !important;
+    outline-color: Highlight !important;
+  }
+  #notices { border: 1px solid }
+}

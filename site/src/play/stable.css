@@ -73,3 +73,10 @@ b { font: 700 1.7rem/1.1 var(--font-heading) }
   .effect { padding: 0 1px }
   .kind, .odds, .effect { font-size: 0.68rem; font-weight: 400; line-height: 1.15 }
 }
+
+@media (forced-colors: active) {
+  .marks i, .risk { border: 1px solid CanvasText; background: Canvas }
+  .marks .lit, .risk i { background: CanvasText }
+  .risk { height: 7px; margin: 1px 0 }
+  .effect .own { forced-color-adjust: none; padding: 0 2px; border-radius: 3px; color: Canvas; background: CanvasText }
+}

@@ -18,3 +18,19 @@ text { fill: var(--faint); font-size: 12px; text-anchor: middle }
 .turn { fill: transparent; cursor: pointer }
 .turn:hover { fill: #ffffff12 }
 .turn.selected { fill: #ffffff22 }
+
+/* A theme's colors may be much alike, so luck is dashed too. */
+@media (forced-colors: active) {
+  .judgment { --series: CanvasText }
+  .luck { --series: LinkText }
+  .legend i { width: 1.6rem; height: 0; border-top: 3px solid var(--series); border-radius: 0; background: none }
+  .legend .luck i { border-top-style: dashed }
+  .line { stroke-width: 3 }
+  .line.luck { stroke-dasharray: 6 3 }
+  .rule { stroke: CanvasText; stroke-dasharray: 1 5 }
+  .rule.zero { stroke: CanvasText; stroke-width: 1.5; stroke-dasharray: none }
+  text { fill: CanvasText }
+  .hiccup { fill: Canvas }
+  .turn:hover, .turn.selected { fill: Highlight; fill-opacity: 0.2 }
+  .turn.selected { stroke: Highlight; stroke-width: 2 }
+}

@@ -4,3 +4,7 @@ button { flex: 1 1 15rem; display: grid; justify-content: start; gap: 0; padding
 button:hover { background: #ffffff0d }
 button[aria-pressed=true] { border-color: var(--brass); background: #e3b4521f }
 b { color: var(--brass); font: 700 1.05rem var(--font-heading) }
+
+@media (forced-colors: active) {
+  b { color: inherit }
+}

@@ -18,3 +18,7 @@ p { margin: 0 0 0.25rem }
   .inspector { display: block }
   .findings { margin: 0.5rem 0 }
 }
+
+@media (forced-colors: active) {
+  .grade { border: 1px solid }
+}

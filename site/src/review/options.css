@@ -16,3 +16,12 @@ i { display: inline-block; width: 7px; height: 7px; border-radius: 50% }
 .spread { position: relative; height: 1rem; margin: 0 0.5rem }
 .spread > * { position: absolute; top: 50%; translate: -50% -50% }
 .spread .range { height: 2px; background: #fff4; translate: 0 -50% }
+
+/* As on the chart, a hiccup is a ring. */
+@media (forced-colors: active) {
+  .chosen { outline: 2px solid Highlight; outline-offset: -2px }
+  .hiccup, .clean { width: 10px; height: 10px; border: 2px solid CanvasText }
+  .hiccup { background: Canvas }
+  .clean, .expected, .spread .range { background: CanvasText }
+  .expected { height: 15px; outline: 1px solid Canvas }
+}

@@ -28,3 +28,9 @@ section :global(td:last-child), section :global(th:last-child) { padding-right: 
   .panel :global(td:not(:first-child, .card-top)::before) { width: 4.4rem; margin-inline-start: -4.4rem }
   .panel :global(td.paired) { flex: 1 1 40%; white-space: nowrap }
 }
+
+@media (forced-colors: active) {
+  .conferring progress { appearance: none; box-sizing: content-box; border: 1px solid CanvasText }
+  progress::-webkit-progress-value { background: CanvasText }
+  progress::-moz-progress-bar { background: CanvasText }
+}

@@ -11,3 +11,8 @@
 .finish-checks { stroke: var(--ink); stroke-width: 12; stroke-dasharray: 8 }
 .sign { fill: var(--brass); stroke: var(--ink) }
 .sign-words { fill: var(--ink); font-size: 13px; font-weight: 700; letter-spacing: 2px; text-anchor: middle }
+
+/* Words and gauges stand on the infield, in the theme's colors. */
+@media (forced-colors: active) {
+  .infield { fill: Canvas }
+}

@@ -5,7 +5,7 @@ Race two steam horses round a narrow track, at openly stated odds. Afterward the
 It's a web page of HTML and SVG, written in Stet. Stet's pages are experimental, and this one has only been tried in Chromium.
 
     stet run --watch    # serves it at http://127.0.0.1:8080, and needs Node 22.15 or later
-    stet test --scripts # runs the tests, some of which need Chromium and Python 3
+    stet test --scripts # runs the tests, which need Chromium and Python 3
     stet prove          # proves the claims
     stet release        # writes the site to site/dist
 
@@ -36,7 +36,7 @@ Each tab keeps its own race, which outlasts a reload but not the tab. A spin is 
 - **The totals and the chart** are of the races that the stewards have finished with, against the rival that you choose or all three. So are "the latest ten". Figures are added up first and rounded once, with halves going up.
 - **The stewards** go through the book while it's open, and after a race has ended, but never while a race or a practice is being run with the book shut.
 - **Clear the book** empties it for every rival and tab, for good. If the browser won't store that, nothing changes in any tab, and the page says that the book couldn't be cleared. A race that's under way is entered when it ends, even if a copy of it was given up at the same turn and then cleared.
-- **An entry that can't be read,** or whose turns break the rules, is left out and takes no number. The book says how many were. If the browser won't store an entry, the page says so and racing goes on. The tab tries again at its next entry or reload.
+- **An entry that can't be read,** or whose turns break the rules, is left out and takes no number. The book says how many were. If the browser won't store an entry, the page says so and racing goes on. The tab tries again at its next entry or reload, and until that works no other tab lists it.
 
 ## Practice
 
@@ -100,7 +100,7 @@ These are proved, for every call that returns, apart from what's said to be test
 ### The book and practice
 
 - **A race is handed to the form book as it ends:** with its last spin, or when New race gives it up with at least one turn taken. An entry that's made from a race holds just the turns that were run.
-- **Each race is in the book once, until you clear it.** The proved part is that every stored entry is listed once, with its own result, unless it's cleared or can't be read. They're numbered in order of their recorded times, and keep those numbers when you choose a rival. "Clear the book" does nothing until you agree. The rest is only tested: that different races get separate entries and the right times, that an old save is entered, that a reload or a duplicated tab adds no repeat, and that nothing else removes an entry.
+- **Each race is in the book once, until you clear it.** The proved part is that every stored entry is listed once, with its own result, unless it's cleared or can't be read. They're numbered in order of their recorded times, and keep those numbers when you choose a rival. "Clear the book" does nothing until you agree. The rest is only tested: that different races get separate entries and the right times, that an old save is entered, that a reload or a duplicated tab adds no repeat, that a clear reaches every tab or none, and that nothing else removes an entry.
 - **The book's figures are the reviews'.** A race has its review's judgment, luck, Unforeseen, margin, cost and hiccups, and is a win only if both of your horses got home. The totals, the latest ten and each of the chart's points are sums of the reviewed races. Given away and the hiccups expected are rounded to the nearest, with halves going up. That the figures are kept with the right race, and that damaged ones are worked out again, is only tested.
 - **Nothing in the book changes a race.** The proved part is that the book's own screens can't start a race or give an order, and that a key gives none while the book is open. That opening it, leaving it or riding again leaves your race as it was is only tested, as is hiding the order buttons there.
 - **A practice starts from the field of the turn that it's made from,** with the same earlier moves and spins. That the button is only on your own turns, and uses the race, the rival and the turn that the review shows, is only tested.
@@ -112,8 +112,9 @@ These are proved, for every call that returns, apart from what's said to be test
 - How Mad Jack and Miss Pym choose.
 - That a review is of the race that was just run. Tests check that after every event.
 - All that the page shows: the odds and warnings on the buttons, the wheel, the horses' places, the commentary, the headline and the summary, the chart's lines, the account with its counts, each turn's options, and the table. Page tests read these back, for a race that's won and in part for one that's lost. They also count each side's hiccups over 100 turns, and cover reloads, second tabs, damaged saves and interrupted turns.
-- All that the form book shows, and that clearing it reaches every tab and lasts. Page tests read back the owner's eight cases, and cover the keyboard, narrow screens and a full browser. test/shared_book.py tries tabs that end races at once, a restart, Back and a browser that refuses the book, in Chromium. test/long_book.py times it with 500 races, which open in about a tenth of a second.
+- All that the form book shows, and that clearing it reaches every tab and lasts. Page tests read back the owner's eight cases, and cover the keyboard, narrow screens and a full browser. They also have two tabs enter, clear and reload in shuffled order, and duplicate a tab that has given no order. test/shared_book.py tries tabs that end races at once, a duplicated tab, full local storage, a restart, Back and a browser that refuses the book, in Chromium. test/long_book.py times it with 500 races, which open in about a tenth of a second.
 - All that a practice shows, and that it outlasts a reload. Page tests read back the owner's six cases, and cover a race that waits, the keyboard, narrow screens, a damaged save and a full browser. test/pressable.py checks in Chromium that a race in the book is styled like a turn in a review.
+- That the page is plain to see with forced colors. test/high_contrast.py measures the owner's two cases in pictures from Chromium, light and dark. test/high_contrast_sweep.py measures one of each kind of part on each screen, apart from the track and the horses, at a laptop's width. Both use Chromium's own two themes, and no real system's.
 - That no tag, and no horse on the verge, covers a horse, a tag or the page's words once they've come to rest. Random crowds are tried all round the track, and measured in Chromium on both bends at three widths. They can still cover a number that's painted on the track.
 - That a page which Back revives shows the tab's race or practice as it is now. A test tab can't revive one, so test/back.py does it in Chromium.
 - That the rival's moves and the review are the same when the browser won't start a worker. Each search is written once for both, and the compiler checks that only background.stet uses a worker. test/no_worker.py tries it in Chromium, with workers that are missing, forbidden or fail to load.

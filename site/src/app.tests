@@ -1,7 +1,7 @@
 import test_tabs { css, open_blank_tab, open_tab, role, wait }
-import ./helpers { clean, open_race, positions, pressure, red, saved_race, vent }
+import ./helpers { open_race, positions, pressure, saved_race, vent }
 import ./rules/field { stride }
-import ./saved { SavedTurn }
+import ./testing/races { written }
 
 with test_tabs
 
@@ -67,12 +67,7 @@ test "pointing at a button chalks its stride, and sets the wheel without a needl
 }
 
 test "the buttons warn of kicks, and a vent blows a neighbor aside" {
-  tab = open_race([
-    clean(stride(:kettle, 4)),
-    clean(stride(:cinder, 3)),
-    clean(stride(:piston, 1)),
-    red(stride(:rivet, 2)),
-  ])
+  tab = open_race(written(:jack, ["Kettle 4; Cinder 3; Piston 1; Rivet 2, hiccup"]))
   expect positions(tab) == "Kettle is at 6. Piston is at 3. Cinder is at 5. Rivet is in the gate."
   expect tab.texts(css(".kettle .effect > span"))
     == List<Text>.filled(4, "may kick Cinder") + ["blows Cinder"]
@@ -115,7 +110,7 @@ test "a damaged save starts a new race, and a full browser doesn't stop one" {
 }
 
 test "turns that a full browser refuses outlast a look at another tab, and the player is told" {
-  tab = open_race([clean(stride(:kettle, 1)), clean(stride(:cinder, 1))])
+  tab = open_race(written(:jack, ["Kettle 1; Cinder 1"]))
   tab.set_storage_full(true)
   tab.click(pressure("piston", 1))
   wait(5s)
@@ -143,7 +138,7 @@ test "a new race starts clean, even while a turn is playing or the rival is thin
 }
 
 test "the race goes on after a canceled dialog, or a look at the rules" {
-  tab = open_race([clean(stride(:kettle, 1)), clean(stride(:cinder, 4))])
+  tab = open_race(written(:jack, ["Kettle 1; Cinder 4"]))
   tab.click("New race")
   tab.click("Cancel")
   tab.click("Rules")
@@ -181,7 +176,7 @@ test "a key that's held down gives one order" {
 }
 
 test "each horse stands on its number, with its heat on its gauges" {
-  tab = open_race([clean(stride(:kettle, 3)), clean(stride(:rivet, 4))])
+  tab = open_race(written(:jack, ["Kettle 3; Rivet 4"]))
   for (horse, place, heat) in [("kettle", "5", 3), ("rivet", "6", 4)] {
     x = (tab.attribute(css(".number", text: place), "x") else "").to_float() else panic("no x")
     drawn = tab.attribute(css("[data-horse={horse}]"), "transform") else ""
@@ -192,14 +187,16 @@ test "each horse stands on its number, with its heat on its gauges" {
 }
 
 test "the needle rests in the middle of the slot that was drawn" {
-  tab = open_race([clean(stride(:kettle, 1)), SavedTurn { move: stride(:rivet, 4), slot: 4 }])
+  var race = written(:jack, ["Kettle 1; Rivet 4"])
+  race.turns[1].slot = 4
+  tab = open_race(race)
   expect tab.attribute(css(".needle"), "transform") == some("rotate({720 + 4 * 18 + 9}.0)")
   expect tab.count(css(".slot:nth-of-type(5).red.landed")) == 1
   expect tab.count(css(".slot:nth-of-type(6).red")) == 0
 }
 
 test "you can't move while the rival's wheel is still spinning" {
-  tab = open_race([clean(stride(:kettle, 1))])
+  tab = open_race(written(:jack, ["Kettle 1"]))
   wait(1s)
   expect tab.is_visible("Cinder, pressure 4") and saved_race(tab).turns.size == 2
   tab.press("1")

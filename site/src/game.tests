@@ -1,47 +1,38 @@
 import json
-import test_tabs { BrowserTab, becomes_true, open_blank_tab, open_tab, wait }
+import test_tabs { BrowserTab, open_blank_tab, open_tab, wait }
 import ./book/cases { duplicate_of, quiet_tab, start_another }
-import ./helpers { clean, open_race, pressure, saved_race }
-import ./rules/field { stride }
+import ./helpers { open_race, pressure, saved_race }
 import ./rules/move { Side }
 import ./rules/race { Race }
-import ./saved { SavedTurn }
+import ./testing/races { followed_by, written }
 
 with test_tabs
 
 // Everyone has had one stride at full pressure, so another has a 45% chance of a hiccup.
-fn warm_race() -> List<SavedTurn> {
-  [
-    clean(stride(:kettle, 4)),
-    clean(stride(:cinder, 4)),
-    clean(stride(:piston, 4)),
-    clean(stride(:rivet, 4)),
-  ]
-}
+fn warm_race() -> SavedRace { written(:jack, ["Kettle 4; Cinder 4; Piston 4; Rivet 4"]) }
 
-// Takes the race up again from `turns`, and returns the turn that comes next.
-fn next_turn(tab: BrowserTab, turns: List<SavedTurn>) -> Turn {
-  tab.store(:tab, "race", json.encode(SavedRace { turns }))
+// Takes the race up again, and returns the turn that comes next.
+fn next_turn(tab: BrowserTab, race: SavedRace) -> Turn {
+  tab.store(:tab, "race", json.encode(race))
   tab.visit("/")
-  if turns.size % 2 == 0 { tab.click(pressure("kettle", 4)) } else { wait(500ms) }
-  saved_race(tab).replay().turns[turns.size]
+  if race.turns.size % 2 == 0 { tab.click(pressure("kettle", 4)) } else { wait(500ms) }
+  saved_race(tab).replay().turns[race.turns.size]
 }
 
 // A second chance would make it 20%, and a second spin after a clean one would make it 70%.
 test "at 45%, you and the rival each hiccup about 45 times in 100" {
   set_time_limit(480s)
   side = each(Side.you, Side.rival)
-  var turns = warm_race()
-  if side == :rival { turns.push(clean(stride(:piston, 1))) }
+  warm = if side == :you { warm_race() } else { followed_by(warm_race(), "Piston 1") }
   tab = open_blank_tab()
   tab.store(:local, "sound", "false")
-  taken = List.filled_by(100, _ => next_turn(tab, turns))
+  taken = List.filled_by(100, _ => next_turn(tab, warm))
   expect taken.all(turn => turn.decision.side() == side and turn.decision.risk() == 9)
   expect 30 <= taken.count(turn => turn.hiccuped()) <= 60
 }
 
 test "a reload in the middle of the rival's spin keeps that spin" {
-  tab = open_race(warm_race() + [clean(stride(:piston, 1))])
+  tab = open_race(followed_by(warm_race(), "Piston 1"))
   wait(600ms)
   spun = saved_race(tab).turns
   expect spun.size == 6 and not tab.is_visible("Your turn")
@@ -85,10 +76,10 @@ test "a race keeps its id through turns and reloads, and a new one gets another"
 
 test "a race from before the form book opens as it was, and is given an id once" {
   tab = open_blank_tab()
-  tab.store(:tab, "race", `{"rival":"pym","turns":` + json.encode(warm_race()) + "}")
+  tab.store(:tab, "race", `{"rival":"pym","turns":` + json.encode(warm_race().turns) + "}")
   tab.visit("/")
   adopted = saved_race(tab)
-  expect adopted.rival == :pym and adopted.turns == warm_race() and adopted.id != ""
+  expect adopted.rival == :pym and adopted.turns == warm_race().turns and adopted.id != ""
   tab.reload()
   expect saved_race(tab) == adopted
 }

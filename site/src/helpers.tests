@@ -1,18 +1,11 @@
 import json
 import test_tabs { BrowserTab, css, open_blank_tab }
-import ./rules/move { Move }
-import ./rules/rival { Rival }
-import ./saved { SavedRace, SavedTurn }
-
-// A turn that didn't hiccup, and one that did if it could.
-pub fn clean(move: Move) -> SavedTurn { SavedTurn { move, slot: 19 } }
-
-pub fn red(move: Move) -> SavedTurn { SavedTurn { move, slot: 0 } }
+import ./saved { SavedRace }
 
 // Opens the page in the middle of a race.
-pub fn open_race(turns: List<SavedTurn>, rival: Rival = :jack) -> BrowserTab {
+pub fn open_race(race: SavedRace) -> BrowserTab {
   tab = open_blank_tab()
-  tab.store(:tab, "race", json.encode(SavedRace { rival, turns }))
+  tab.store(:tab, "race", json.encode(race))
   tab.visit("/")
   tab
 }

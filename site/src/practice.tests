@@ -2,12 +2,13 @@ import json
 import test_tabs { BrowserTab, becomes_true, css, role, wait }
 import ./book/book_screen { tab_to }
 import ./book/cases {
-  await_stewards, first_turns, load, no_races, open_book, quiet_tab, race_a, race_b, rows, run,
-  start_another, three_races, totals, written,
+  await_stewards, load, no_races, open_book, quiet_tab, rows, run, start_another, three_races,
+  totals,
 }
 import ./book/old_review { open_old }
 import ./helpers { positions, pressure, saved_race, vent }
 import ./review/review_screen { what_best_means }
+import ./testing/races { first_turns, race_a, race_b, written }
 
 const ride_again = "Ride again from here"
 const row_of_a = "Race 1 Mad Jack Won by 17 +5.3 +10.8 0.54"

@@ -1,10 +1,10 @@
 import test_tabs { BrowserTab, css, role, wait }
 import ./cases {
-  await_stewards, first_turns, load, no_races, open_book, quiet_tab, race_a, race_b, race_c, rows,
-  run, start_another, three_races, totals,
+  await_stewards, load, no_races, open_book, quiet_tab, rows, start_another, three_races, totals,
 }
 import ../helpers { pressure, saved_race }
 import ../review/chart { read_line }
+import ../testing/races { first_turns, race_a, race_b, race_c }
 
 with test_tabs
 

@@ -1,74 +1,10 @@
-// The races that the owner wrote out, and steps that the form book's tests share.
+// Steps that the page's tests share.
 import json
 import test_tabs { BrowserTab, becomes_true, css, open_blank_tab, wait }
-import ../helpers { clean, pressure, red, saved_race }
-import ../rules/move { Move, Pressure, Runner }
+import ../helpers { pressure, saved_race }
 import ../rules/rival { Rival }
-import ../saved { SavedRace, SavedTurn }
-
-pub fn race_a() -> SavedRace {
-  written(:jack, [
-    "Kettle 3; Cinder 4, hiccup; Kettle 3; Rivet 4; Kettle 4; Cinder 4; Piston 4; Rivet 4",
-    "Kettle 4; Cinder 4, hiccup; Piston 3, hiccup; Cinder vents; Piston 3; Cinder 4; Piston 2",
-    "Cinder 4; Piston 3",
-  ])
-}
-
-pub fn race_b() -> SavedRace {
-  written(:pym, [
-    "Kettle 3; Cinder 3; Piston 3, hiccup; Cinder 4; Kettle 4; Cinder 4, hiccup; Kettle 3, hiccup",
-    "Cinder vents; Piston 3, hiccup; Cinder 2; Piston 3; Rivet 4; Kettle 4, hiccup; Rivet 4",
-    "Kettle 2; Rivet 4; Piston 3; Cinder 3; Kettle 2; Rivet 1",
-  ])
-}
-
-pub fn race_c() -> SavedRace {
-  written(:pym, ["Piston 2; Cinder 4, hiccup; Kettle 4, hiccup; Rivet 2; Kettle 2; Rivet vents"])
-}
-
-pub fn race_d() -> SavedRace {
-  written(:jack, [
-    "Kettle 3; Cinder 4; Kettle 1; Rivet 4; Kettle 4; Cinder 4; Kettle 4; Rivet 4; Piston 4",
-    "Cinder 4; Piston 4; Cinder vents; Piston 4; Cinder 4; Piston 1, hiccup; Rivet 4, hiccup",
-    "Piston vents; Rivet vents; Piston 1",
-  ])
-}
-
-pub fn race_e() -> SavedRace {
-  written(:jack, [
-    "Kettle 3, hiccup; Cinder 4, hiccup; Piston 3; Rivet 4; Kettle 4; Cinder 4, hiccup",
-    "Piston 4, hiccup; Rivet 4; Kettle vents; Cinder 4; Piston vents; Cinder vents; Kettle 2",
-    "Cinder 4; Kettle 2; Cinder 4, hiccup; Kettle 4; Cinder 4, hiccup; Piston 4; Cinder vents",
-    "Piston 4; Cinder 4, hiccup; Piston vents; Cinder 4, hiccup; Piston 2; Cinder 4, hiccup",
-    "Kettle 2; Cinder vents; Piston 1, hiccup; Cinder 4; Piston 1",
-  ])
-}
-
-pub fn race_f() -> SavedRace {
-  written(:jack, [
-    "Kettle 3; Cinder 4; Piston 4; Rivet 4; Kettle 2; Cinder 4; Kettle vents; Rivet 4, hiccup",
-    "Kettle 4; Cinder 4, hiccup; Piston vents; Cinder vents; Piston 4; Cinder 4; Kettle 4",
-    "Cinder 4, hiccup; Piston 3; Cinder 4; Piston vents; Rivet 4; Piston 2; Rivet vents; Piston 1",
-    "Rivet 4",
-  ])
-}
-
-pub fn written(rival: Rival, lines: [Str]) -> SavedRace {
-  SavedRace { rival, turns: lines.join("; ").split(';').list().map(words => read_turn(words)) }
-}
-
-fn read_turn(words: Str) -> SavedTurn {
-  (name, some(order)) = words.cut(',').0.trim().cut(' ') else panic("a turn has an order")
-  runner = Runner.from_name(name.lower_ascii()) else panic("a turn names a horse")
-  if order == "vents" { return clean(Move { runner, order: :vent }) }
-  pressure = Pressure.of(order.to_int() else 0) else panic("a stride has a pressure")
-  move = Move { runner, order: :stride(pressure) }
-  if words.ends_with("hiccup") { red(move) } else { clean(move) }
-}
-
-pub fn first_turns(race: SavedRace, count: Int) -> SavedRace {
-  SavedRace { ..race, turns: race.turns[..count].map(turn => turn) }
-}
+import ../saved { SavedRace }
+import ../testing/races { first_turns, race_a, race_b, race_c }
 
 // A tab with the sound off, which keeps a test out of Chromium.
 pub fn quiet_tab() -> BrowserTab {

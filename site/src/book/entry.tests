@@ -1,29 +1,26 @@
-import ./cases { first_turns, race_a, race_c }
-import ./tally { notes_on }
-import ../helpers { clean, red }
-import ../rules/field { stride }
+import ../testing/races { first_turns, followed_by, notes_on, race_a, race_c, written }
 
 fn key_of(race: SavedRace, id: Str = "one") -> Text {
   Entry.of(SavedRace { ..race, id }, Clock.now(), 0).key()
 }
 
-fn key_after(turn: SavedTurn) -> Text { key_of(SavedRace { turns: [turn] }) }
+fn key_after(turn: Str) -> Text { key_of(written(:jack, [turn])) }
 
 test "a key is shared just by the same race with the same turns" {
   first = key_of(race_a())
   expect Entry.of(SavedRace { ..race_a(), id: "one" }, Clock.now() + 1s, 0).key() == first
   expect key_of(race_a(), id: "two") != first and key_of(first_turns(race_a(), 16)) != first
-  expect key_after(clean(stride(:kettle, 2))) != key_after(red(stride(:kettle, 2)))
-  expect key_after(clean(stride(:kettle, 2))) != key_after(clean(stride(:kettle, 3)))
-  expect key_after(clean(stride(:kettle, 2))) != key_after(clean(stride(:piston, 2)))
+  expect key_after("Kettle 2") != key_after("Kettle 2, hiccup")
+  expect key_after("Kettle 2") != key_after("Kettle 3")
+  expect key_after("Kettle 2") != key_after("Piston 2")
 }
 
 test "a spin that's never shown doesn't make another turn" {
-  expect key_after(clean(stride(:kettle, 1))) == key_after(red(stride(:kettle, 1)))
+  expect key_after("Kettle 1") == key_after("Kettle 1, hiccup")
 }
 
 test "a race that was taken up from before a bad turn is entered without it" {
-  saved = SavedRace { ..race_c(), turns: race_c().turns + [clean(stride(:rivet, 1))] }
+  saved = followed_by(race_c(), "Rivet 1")
   expect Entry.of(saved, Clock.now(), 0).turns == race_c().turns
 }
 

@@ -1,10 +1,7 @@
 import test_tabs { BrowserTab, css, wait }
-import ./cases {
-  await_stewards, load, open_book, quiet_tab, race_a, race_b, rows, start_another, three_races,
-}
-import ../helpers { pressure, red, saved_race }
-import ../rules/field { stride }
-import ../saved { SavedRace }
+import ./cases { await_stewards, load, open_book, quiet_tab, rows, start_another, three_races }
+import ../helpers { pressure, saved_race }
+import ../testing/races { race_a, race_b, written }
 
 with test_tabs
 
@@ -49,7 +46,7 @@ test "case 3: old races open with their own rivals and results, and mine is left
 test "a race that's given up level, after one turn, has a review" {
   set_time_limit(120s)
   tab = quiet_tab()
-  load(tab, SavedRace { turns: [red(stride(:piston, 3))] })
+  load(tab, written(:jack, ["Piston 3, hiccup"]))
   start_another(tab)
   open_book(tab)
   open_old(tab, 1)

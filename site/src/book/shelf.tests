@@ -2,10 +2,11 @@ import json
 import random
 import test_tabs { BrowserTab, role, wait }
 import ./cases {
-  await_stewards, duplicate_of, first_turns, load, no_races, open_book, rows, quiet_tab, race_a,
-  race_b, race_c, race_d, run, start_another, totals,
+  await_stewards, duplicate_of, load, no_races, open_book, quiet_tab, rows, run, start_another,
+  totals,
 }
 import ../helpers { pressure, saved_race }
+import ../testing/races { first_turns, race_a, race_b, race_c, race_d }
 
 with test_tabs
 

@@ -1,7 +1,4 @@
-import ./cases { race_a, race_b, race_c }
-import ../saved { SavedRace }
-
-pub fn notes_on(race: SavedRace) -> List<Note> { race.replay().turns.map(turn => Note(turn)) }
+import ../testing/races { notes_on, race_a, race_b, race_c }
 
 // If a change to the grading moves these, raise `grading_edition` in entry.stet.
 test "your choices cost what the owner says, and a lead that's given up is a loss" {

@@ -1,10 +1,9 @@
 import test_tabs { BrowserTab, becomes_true, css, open_tab, wait }
-import ../helpers { clean, open_race, positions, pressure, red, saved_race, vent }
-import ../review/review_screen { baffling_race, open_review, short_race, tenths }
-import ../rules/field { stride }
-import ../rules/move { Move }
+import ../helpers { open_race, positions, pressure, saved_race, vent }
+import ../review/review_screen { open_review, tenths }
 import ../rules/rival { Rival }
-import ../saved { SavedTurn }
+import ../saved { SavedRace }
+import ../testing/races { baffling_race, first_turns, short_race, three_on_the_verge }
 
 with test_tabs
 
@@ -25,7 +24,7 @@ fn shown_odds(tab: BrowserTab, button: Str) -> Int {
 
 test "in a whole race, you hiccup just when the spin is within the odds on the button" {
   set_time_limit(480s)
-  tab = open_race([], rival: each(Rival.jack, Rival.engine))
+  tab = open_race(SavedRace { rival: each(Rival.jack, Rival.engine) })
   tab.set_frame_rate(4)
   var round = 0
   while tab.count(css(".finish")) == 0 {
@@ -77,7 +76,7 @@ test "with reduced motion, a move shows at once" {
 test "the race and the review fit a phone, a tablet and a laptop" {
   set_time_limit(120s)
   (width, height) = each((360, 740), (800, 1000), (1366, 700))
-  racing = open_race(short_race()[..12].map(turn => turn))
+  racing = open_race(first_turns(short_race(), 12))
   racing.resize(width, height)
   expect not racing.overflows_horizontally(css("html, .order"))
   reviewing = open_review(short_race())
@@ -87,23 +86,9 @@ test "the race and the review fit a phone, a tablet and a laptop" {
 
 test "random steps break nothing" {
   set_time_limit(120s)
-  tab = open_race(short_race()[..each(0, 16, 17)].map(turn => turn))
+  tab = open_race(first_turns(short_race(), each(0, 16, 17)))
   tab.run_random_steps(40)
   expect tab.is_visible("New race")
-}
-
-// This leaves Rivet, Piston and Kettle on the verge at 2, 3 and 4, and Cinder at 6.
-pub fn three_on_the_verge() -> List<SavedTurn> {
-  [
-    clean(stride(:piston, 2)),
-    red(stride(:cinder, 4)),
-    red(stride(:kettle, 4)),
-    clean(stride(:rivet, 2)),
-    clean(stride(:kettle, 2)),
-    clean(Move { runner: :rivet, order: :vent }),
-    clean(Move { runner: :kettle, order: :vent }),
-    clean(stride(:cinder, 4)),
-  ]
 }
 
 test "the rival's panel gives each horse's place, and its heat until it's home" {

@@ -1,10 +1,9 @@
 import test_tabs { BrowserTab, css }
-import ../helpers { clean, open_race, pressure, red }
-import ../review/review_screen { short_race }
-import ../rules/field { stride, vent }
+import ../helpers { open_race, pressure }
 import ../rules/race { Race }
 import ../rules/turn { Slot, Turn, decide }
-import ../saved { SavedRace, SavedTurn }
+import ../saved { SavedRace }
+import ../testing/races { first_turns, short_race, written }
 
 with test_tabs
 
@@ -33,7 +32,7 @@ test "at any point in a race, each button shows its jostle and its odds, as the 
 ) {
   set_time_limit(120s)
   race = race_after(rounds)
-  tab = open_race(SavedRace.of(:jack, race).turns)
+  tab = open_race(SavedRace.of(:jack, race))
   for runner in [Runner.kettle, Runner.piston] {
     horse = race.field.horse(runner)
     if horse.at == 20 {
@@ -65,12 +64,7 @@ test "at any point in a race, each button shows its jostle and its odds, as the 
 }
 
 test "a horse on the verge is offered shorter strides, at the same odds" {
-  tab = open_race([
-    clean(stride(:piston, 3)),
-    clean(stride(:cinder, 4)),
-    clean(stride(:kettle, 1)),
-    clean(vent(:cinder)),
-  ])
+  tab = open_race(written(:jack, ["Piston 3; Cinder 4; Kettle 1; Cinder vents"]))
   expect tab.texts(css(".horse-card .place")) == ["at 3", "on the verge at 5"]
   expect tab.texts(css(".piston .order b")) == ["+1", "+2", "+3", "+4", "Vent"]
   expect tab.texts(css(".piston .odds"))
@@ -80,17 +74,12 @@ test "a horse on the verge is offered shorter strides, at the same odds" {
 }
 
 // Kettle ends up cold at 4, with Piston at 8, Cinder at 3 and Rivet at 7.
-fn crowded_race(rivals_third_turn: SavedTurn) -> List<SavedTurn> {
-  [
-    clean(stride(:piston, 2)),
-    clean(stride(:rivet, 1)),
-    clean(stride(:piston, 2)),
-    clean(stride(:rivet, 2)),
-    clean(stride(:kettle, 2)),
+fn crowded_race(rivals_third_turn: Str) -> SavedRace {
+  written(:jack, [
+    "Piston 2; Rivet 1; Piston 2; Rivet 2; Kettle 2",
     rivals_third_turn,
-    clean(vent(:kettle)),
-    clean(stride(:cinder, 1)),
-  ]
+    "Kettle vents; Cinder 1",
+  ])
 }
 
 fn warnings(tab: BrowserTab, level: Int, kind: Str = "span") -> List<Text> {
@@ -98,7 +87,7 @@ fn warnings(tab: BrowserTab, level: Int, kind: Str = "span") -> List<Text> {
 }
 
 test "a button warns of a jostle as well as a kick, and marks your own horse" {
-  tab = open_race(crowded_race(red(stride(:cinder, 2))))
+  tab = open_race(crowded_race("Cinder 2, hiccup"))
   expect warnings(tab, 1) == ["jostles Rivet"] and warnings(tab, 1, kind: ".own").is_empty()
   expect warnings(tab, 2) == ["jostles Piston", "may kick Cinder"]
   expect warnings(tab, 2, kind: ".own") == ["jostles Piston"]
@@ -106,13 +95,13 @@ test "a button warns of a jostle as well as a kick, and marks your own horse" {
 }
 
 test "a horse on the verge isn't jostled" {
-  tab = open_race(crowded_race(clean(vent(:rivet))))
+  tab = open_race(crowded_race("Rivet vents"))
   expect tab.texts(css(".horse-card .place")) == ["at 4", "on the verge at 8"]
   expect warnings(tab, 2) == ["may kick Cinder"]
 }
 
 test "both warnings fit on their button, one above the other" {
-  tab = open_race(crowded_race(red(stride(:cinder, 2))))
+  tab = open_race(crowded_race("Cinder 2, hiccup"))
   tab.resize(each(390, 1280), 800)
   button = tab.bounding_box(pressure("kettle", 2))
   [jostle, kick] = tab.bounding_boxes(css(".kettle .order:nth-child(2) .effect > span"))
@@ -123,7 +112,7 @@ test "both warnings fit on their button, one above the other" {
 }
 
 test "no order's words run into its key, even when they're Home" {
-  tab = open_race(short_race()[..each(6, 16)].map(turn => turn))
+  tab = open_race(first_turns(short_race(), each(6, 16)))
   expect tab.count(css(".order b", text: "Home")) > 0
   for width in [1280, 761, 800, 1000, 1001, 1100, 1920] {
     tab.resize(width, 800)

@@ -1,6 +1,6 @@
 import test_tabs { BrowserTab, css }
-import ./review_screen { open_review, short_race, tenths }
-import ../saved { SavedRace }
+import ./review_screen { open_review, tenths }
+import ../testing/races { short_race }
 
 with test_tabs
 
@@ -22,7 +22,7 @@ test "the lines step by each turn's cost and luck, and end at the account's tota
   set_time_limit(120s)
   tab = open_review(short_race())
   var judgment: List<Int> = [0], luck: List<Int> = [0]
-  for i, turn in SavedRace { turns: short_race() }.replay().turns {
+  for i, turn in short_race().replay().turns {
     (note, sign) = (Note(turn), if i % 2 == 0 { 1 } else { -1 })
     judgment.push(judgment[i] - sign * note.cost())
     luck.push(luck[i] + sign * note.luck())

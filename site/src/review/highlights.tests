@@ -1,7 +1,8 @@
 import test_tabs { BrowserTab, css }
 import ./review_screen { open_review }
-import ../book/cases { open_book, race_d, race_e }
+import ../book/cases { open_book }
 import ../book/old_review { open_old }
+import ../testing/races { race_d, race_e }
 
 with test_tabs
 
@@ -9,7 +10,7 @@ fn highlights(tab: BrowserTab) -> List<Text> { tab.texts(css(".highlights button
 
 test "gambling a sure win away isn't a good call, though its grade and its luck stand" {
   set_time_limit(120s)
-  tab = open_review(race_d().turns)
+  tab = open_review(race_d())
   tab.type(css(".stepper input"), "14")
   expect tab.texts(css(".choice")) == ["Sound Piston, vent was a sure win."]
   expect tab.has_text(css(".spin"), "That was −2.2 lengths of luck for you.")
@@ -19,7 +20,7 @@ test "gambling a sure win away isn't a good call, though its grade and its luck 
 
 test "the good call is then the strongest of the other turns, in the book's review too" {
   set_time_limit(240s)
-  tab = open_review(race_e().turns)
+  tab = open_review(race_e())
   shown = highlights(tab)
   expect shown.size == 3 and shown[0].starts_with("Your costliest choice Turn 11:")
   expect shown[1] == "Good call, bad spin Turn 1: the wheel took 3.7 lengths"

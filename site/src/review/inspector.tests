@@ -1,9 +1,8 @@
 import test_tabs { css }
-import ./review_screen { open_review, short_race, tenths }
-import ../helpers { clean, red }
-import ../rules/field { stride, vent }
+import ./review_screen { open_review, tenths }
 import ../rules/highlight { Highlight }
-import ../saved { SavedRace, SavedTurn }
+import ../saved { SavedRace }
+import ../testing/races { first_turns, followed_by, notes_on, short_race, written }
 
 with test_tabs
 
@@ -43,9 +42,9 @@ test "the same choice gets the same grade and the same figures, whether or not i
 
   // In the second race, Kettle's last gamble comes off, and the rest of the race is different.
   var luckier = short_race()
-  luckier[6] = clean(stride(:kettle, 4))
-  luckier.remove_range(8, 10)
-  expect short_race()[6] == red(stride(:kettle, 4))
+  luckier.turns[6].slot = 19
+  luckier.turns.remove_range(8, 10)
+  expect short_race().turns[..7] == followed_by(first_turns(luckier, 6), "Kettle 4, hiccup").turns
   (unlucky, lucky) = (open_review(short_race()), open_review(luckier))
   unlucky.type(slider(), "6")
   lucky.type(slider(), "6")
@@ -69,7 +68,7 @@ test "every turn is shown with its own options, figures, spin and luck" {
   set_time_limit(120s)
   tab = open_review(short_race())
   rows = List.filled_by(9, n => tab.texts(css("tbody td:nth-child({n})")))
-  for i, turn in SavedRace { turns: short_race() }.replay().turns {
+  for i, turn in short_race().replay().turns {
     (note, odds) = (Note(turn), 5 * turn.decision.risk())
     options = note.assessment.options
     tab.type(slider(), "{i}")
@@ -96,7 +95,7 @@ test "each highlight opens the turn that it names, and gives that turn's figures
   set_time_limit(120s)
   tab = open_review(short_race())
   expect tab.texts(css(".highlights b")) == ["Your costliest choice", "Got away with it"]
-  notes = SavedRace { turns: short_race() }.replay().turns.map(turn => Note(turn))
+  notes = notes_on(short_race())
   at = Highlight.poor_but_lucky.find(notes) else panic("a gamble came off")
   expect tab.texts(css(".highlights span"))[1]
     == "Turn {at + 1}: gave away {plain(notes[at].cost())}, and the wheel paid {plain(notes[at].luck())}"
@@ -105,30 +104,22 @@ test "each highlight opens the turn that it names, and gives that turn's figures
 }
 
 // After these 20 turns, Piston has a sure win by venting.
-fn race_to_a_sure_win() -> List<SavedTurn> {
-  [
-    (clean(stride(:kettle, 4)), clean(stride(:rivet, 3))),
-    (clean(stride(:kettle, 4)), clean(stride(:rivet, 2))),
-    (clean(stride(:kettle, 4)), clean(stride(:rivet, 2))),
-    (clean(stride(:kettle, 1)), clean(vent(:rivet))),
-    (clean(stride(:piston, 3)), clean(stride(:cinder, 1))),
-    (clean(stride(:piston, 3)), clean(stride(:cinder, 1))),
-    (clean(stride(:piston, 3)), clean(stride(:cinder, 1))),
-    (clean(vent(:piston)), clean(stride(:cinder, 1))),
-    (red(stride(:piston, 2)), clean(stride(:cinder, 2))),
-    (clean(stride(:piston, 1)), clean(stride(:cinder, 4))),
-  ].flat_map(((yours, theirs)) => [yours, theirs])
+fn race_to_a_sure_win() -> SavedRace {
+  written(:jack, [
+    "Kettle 4; Rivet 3; Kettle 4; Rivet 2; Kettle 4; Rivet 2; Kettle 1; Rivet vents; Piston 3",
+    "Cinder 1; Piston 3; Cinder 1; Piston 3; Cinder 1; Piston vents; Cinder 1; Piston 2, hiccup",
+    "Cinder 2; Piston 1; Cinder 4",
+  ])
 }
 
 test "a sure win is marked and listed first, and is named if it was passed up, hiccup or not" {
   set_time_limit(120s)
-  (reply, trot) = (clean(stride(:rivet, 1)), stride(:piston, 1))
-  (ending, finding, judgment): (List<SavedTurn>, Str, Str) = each(
-    ([clean(vent(:piston)), reply, clean(trot)], "Best The stewards found nothing better.", "0.0"),
-    ([clean(trot)], "Sound Piston, vent was a sure win.", "−0.1"),
-    ([red(trot), reply, clean(trot)], "Sound Piston, vent was a sure win.", "−0.1"),
+  (ending, finding, judgment) = each(
+    ("Piston vents; Rivet 1; Piston 1", "Best The stewards found nothing better.", "0.0"),
+    ("Piston 1", "Sound Piston, vent was a sure win.", "−0.1"),
+    ("Piston 1, hiccup; Rivet 1; Piston 1", "Sound Piston, vent was a sure win.", "−0.1"),
   )
-  tab = open_review(race_to_a_sure_win() + ending)
+  tab = open_review(followed_by(race_to_a_sure_win(), ending))
   tab.type(slider(), "20")
   expect tab.name_of(css(".inspector > svg"))
     == "Kettle is home. Piston is at 18. Cinder is home. Rivet is on the verge at 13."

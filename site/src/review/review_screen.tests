@@ -1,62 +1,15 @@
 import test_tabs { BrowserTab, becomes_true, css, role }
 import ./figures { plain }
-import ../book/cases { load, open_book, quiet_tab, race_f, start_another }
+import ../book/cases { load, open_book, quiet_tab, start_another }
 import ../book/old_review { open_old }
-import ../helpers { clean, open_race, red }
-import ../rules/field { stride }
-import ../rules/rival { Rival }
-import ../saved { SavedRace, SavedTurn }
+import ../helpers { open_race }
+import ../saved { SavedRace }
+import ../testing/races { baffling_race, cursed_race, race_f, short_race }
 
 with test_tabs
 
-// You take both horses home at full pressure, with one hiccup. The rival ambles, and stops at 12
-// and 10.
-pub fn short_race() -> List<SavedTurn> {
-  [
-    clean(stride(:kettle, 4)),
-    clean(stride(:cinder, 1)),
-    clean(stride(:kettle, 4)),
-    clean(stride(:cinder, 1)),
-    clean(stride(:kettle, 4)),
-    clean(stride(:cinder, 1)),
-    red(stride(:kettle, 4)),
-    clean(stride(:cinder, 1)),
-    clean(stride(:kettle, 1)),
-    clean(stride(:rivet, 1)),
-    clean(stride(:piston, 4)),
-    clean(stride(:rivet, 2)),
-    clean(stride(:piston, 3)),
-    red(stride(:rivet, 1)),
-    clean(stride(:piston, 4)),
-    clean(stride(:rivet, 1)),
-    clean(stride(:piston, 1)),
-  ]
-}
-
-// You ride as The Engine would, and hiccup whenever you can. Mad Jack never does.
-pub fn cursed_race() -> List<SavedTurn> {
-  var turns = List<SavedTurn>()
-  loop {
-    field = SavedRace { turns }.replay().field
-    is_yours = field.to_move == :you
-    decision = (if is_yours { Rival.engine } else { Rival.jack }).decide(field) else return turns
-    turns.push(if is_yours { red(decision.move) } else { clean(decision.move) })
-  }
-}
-
-// You both ride as Mad Jack does, and the wheel treats you about alike.
-pub fn baffling_race() -> List<SavedTurn> {
-  var turns = List<SavedTurn>()
-  while Rival.jack.decide(SavedRace { turns }.replay().field) is some(decision) {
-    hiccups = [8, 10, 15, 16, 18, 21, 23].has(turns.size + 1)
-    turns.push(if hiccups { red(decision.move) } else { clean(decision.move) })
-  }
-
-  turns
-}
-
-pub fn open_review(turns: List<SavedTurn>) -> BrowserTab {
-  tab = open_race(turns)
+pub fn open_review(race: SavedRace) -> BrowserTab {
+  tab = open_race(race)
   tab.click("Ask the stewards")
   expect becomes_true(10s, () => tab.is_visible(css(".account")))
   tab
@@ -84,9 +37,9 @@ test "the account adds up to the real margin, and the summary repeats it" {
 
 test "a race that's lost to the wheel is called that, and no hiccup is called a mistake" {
   set_time_limit(120s)
-  turns = cursed_race()
-  left = SavedRace { turns }.replay().field.remaining(:you)
-  tab = open_race(turns)
+  race = cursed_race()
+  left = race.replay().field.remaining(:you)
+  tab = open_race(race)
   expect tab.texts(css(".commentary h2, .finish h2"))
     == ["Mad Jack wins", "Mad Jack beat you by {left} lengths."]
   tab.click("Ask the stewards")

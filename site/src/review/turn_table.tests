@@ -1,6 +1,7 @@
 import test_tabs { css }
 import ./figures { plain }
-import ./review_screen { baffling_race, open_review, short_race, tenths }
+import ./review_screen { open_review, tenths }
+import ../testing/races { baffling_race, short_race }
 
 with test_tabs
 

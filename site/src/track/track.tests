@@ -1,8 +1,8 @@
 import random
 import test_tabs { BoundingBox, BrowserTab, css, wait }
-import ../helpers { clean, open_race, pressure, red, saved_race }
-import ../play/race_screen { three_on_the_verge }
+import ../helpers { open_race, pressure, saved_race }
 import ../saved { SavedRace, SavedTurn }
+import ../testing/races { spun, three_on_the_verge }
 
 with test_tabs
 
@@ -54,7 +54,7 @@ test "three horses on the verge of a bend cover neither each other nor any words
 
 // A random race in which the horses mill round one place until `count` of them have been blown
 // aside, and it's your turn. A stride that would leave the crowd hiccups instead.
-fn crowd_at(place: Int, count: Int) -> List<SavedTurn> {
+fn crowd_at(place: Int, count: Int) -> SavedRace {
   var rng = random.new(10 * place + count), field = Field(), turns = List<SavedTurn>()
   while field.horses.count(horse => horse.is_aside) < count or field.to_move != :you {
     moves = field.moves()
@@ -67,19 +67,19 @@ fn crowd_at(place: Int, count: Int) -> List<SavedTurn> {
     }
 
     if stays and field.risk(move) == 0 { continue }
-    turns.push(if stays { red(move) } else { clean(move) })
+    turns.push(spun(move, stays))
     field = field.after(move, stays)
   }
 
-  turns
+  SavedRace { rival: :engine, turns }
 }
 
 test "anywhere on either bend, each tag gives its place, and no tag or horse on the verge covers anything" {
   set_time_limit(480s)
   (place, count) = (each(3, 5, 7, 14, 16, 18), each(1, 2, 3))
-  turns = crowd_at(place, count)
-  field = SavedRace { turns }.replay().field
-  tab = open_race(turns, rival: :engine)
+  race = crowd_at(place, count)
+  field = race.replay().field
+  tab = open_race(race)
   for width in [390, 770, 1280] {
     tab.resize(width, 800)
     expect (width, collisions(tab, field)) == (width, [])

@@ -1,7 +1,8 @@
 import test_tabs { css, open_blank_tab, open_tab, role, wait }
-import ./helpers { open_race, positions, pressure, saved_race, vent }
 import ./rules/field { stride }
 import ./testing/races { written }
+import ./testing/readings { positions, pressure, saved_race, vent }
+import ./testing/steps { open_race }
 
 with test_tabs
 

@@ -1,10 +1,9 @@
-import json
 import test_tabs { BrowserTab, open_blank_tab, open_tab, wait }
-import ./book/cases { duplicate_of, quiet_tab, start_another }
-import ./helpers { open_race, pressure, saved_race }
 import ./rules/move { Side }
 import ./rules/race { Race }
 import ./testing/races { followed_by, written }
+import ./testing/readings { pressure, saved_race }
+import ./testing/steps { duplicate_of, load, open_race, quiet_tab, start_another }
 
 with test_tabs
 
@@ -13,8 +12,7 @@ fn warm_race() -> SavedRace { written(:jack, ["Kettle 4; Cinder 4; Piston 4; Riv
 
 // Takes the race up again, and returns the turn that comes next.
 fn next_turn(tab: BrowserTab, race: SavedRace) -> Turn {
-  tab.store(:tab, "race", json.encode(race))
-  tab.visit("/")
+  load(tab, race)
   if race.turns.size % 2 == 0 { tab.click(pressure("kettle", 4)) } else { wait(500ms) }
   saved_race(tab).replay().turns[race.turns.size]
 }
@@ -44,12 +42,8 @@ test "a reload in the middle of the rival's spin keeps that spin" {
 test "all through a race, the rival that you picked plays the move that it decides on" {
   set_time_limit(120s)
   picked = each(Rival.jack, Rival.pym, Rival.engine)
-  tab = open_blank_tab()
-  tab.store(:local, "sound", "false")
-  tab.visit("/")
-  tab.set_frame_rate(4)
-  tab.click("New race")
-  tab.click("Race {picked.label}")
+  tab = quiet_tab()
+  start_another(tab, rival: picked)
   var run = Race()
   while run.field.winner() is none {
     tab.click(pressure(if run.field.horse(:kettle).is_home() { "piston" } else { "kettle" }, 2))
@@ -75,9 +69,7 @@ test "a race keeps its id through turns and reloads, and a new one gets another"
 }
 
 test "a race from before the form book opens as it was, and is given an id once" {
-  tab = open_blank_tab()
-  tab.store(:tab, "race", `{"rival":"pym","turns":` + json.encode(warm_race().turns) + "}")
-  tab.visit("/")
+  tab = open_race(SavedRace { ..warm_race(), rival: :pym })
   adopted = saved_race(tab)
   expect adopted.rival == :pym and adopted.turns == warm_race().turns and adopted.id != ""
   tab.reload()

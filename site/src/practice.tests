@@ -1,21 +1,16 @@
 import json
 import test_tabs { BrowserTab, becomes_true, css, role, wait }
-import ./book/book_screen { tab_to }
-import ./book/cases {
-  await_stewards, load, no_races, open_book, quiet_tab, rows, run, start_another, three_races,
-  totals,
-}
-import ./book/old_review { open_old }
-import ./helpers { positions, pressure, saved_race, vent }
-import ./review/review_screen { what_best_means }
 import ./testing/races { first_turns, race_a, race_b, written }
+import ./testing/readings {
+  no_races, positions, pressure, rows, saved_practice, saved_race, totals, vent, what_best_means,
+}
+import ./testing/steps {
+  ask_stewards, inspect, load, open_book, open_old, quiet_tab, run, start_another, tab_to,
+  three_races,
+}
 
 const ride_again = "Ride again from here"
 const row_of_a = "Race 1 Mad Jack Won by 17 +5.3 +10.8 0.54"
-
-fn saved_practice(tab: BrowserTab) -> Practice {
-  json.try_decode<Practice>(tab.stored(:tab, "practice") else "") else panic("no practice is saved")
-}
 
 fn label(tab: BrowserTab) -> List<Text> { tab.texts(css("#practice")) }
 
@@ -23,21 +18,6 @@ fn label(tab: BrowserTab) -> List<Text> { tab.texts(css("#practice")) }
 fn heats(tab: BrowserTab) -> List<Text> {
   tab.texts(css(".horse-card:has(.order) .heat")) + tab.texts(css(".rival-horse .heat"))
 }
-
-fn ask_stewards(tab: BrowserTab) {
-  expect becomes_true(10s, () => tab.is_visible("Ask the stewards"))
-  tab.click("Ask the stewards")
-  await_stewards(tab)
-}
-
-fn review_of(race: SavedRace) -> BrowserTab {
-  tab = quiet_tab()
-  run(tab, race)
-  ask_stewards(tab)
-  tab
-}
-
-fn inspect(tab: BrowserTab, turn: Int) { tab.type(css(".stepper input"), "{turn - 1}") }
 
 fn ride_from(tab: BrowserTab, turn: Int) {
   inspect(tab, turn)
@@ -84,7 +64,9 @@ test "a practice keeps just the turns before its own, with their spins" {
 
 test "case 1: only my own turns can be ridden again, from the field that they had" with test_tabs {
   set_time_limit(120s)
-  tab = review_of(race_a())
+  tab = quiet_tab()
+  run(tab, race_a())
+  ask_stewards(tab)
   for turn in 1..=17 {
     inspect(tab, turn)
     expect tab.is_visible(ride_again) == (turn % 2 == 1)
@@ -109,7 +91,9 @@ test "case 1: only my own turns can be ridden again, from the field that they ha
 
 test "case 2: the same order is spun afresh, and that spin outlasts a reload" with test_tabs {
   set_time_limit(120s)
-  tab = review_of(race_a())
+  tab = quiet_tab()
+  run(tab, race_a())
+  ask_stewards(tab)
   ride_from(tab, 17)
   expect tab.texts(css(".piston .odds"))[2] == "65% hiccup"
   ride(tab, "Piston 3, hiccup")
@@ -131,7 +115,9 @@ fn grades(tab: BrowserTab, count: Int) -> List<Text> {
 test "cases 3 and 4: a practice is reviewed whole, isn't entered, and can be ridden again"
     with test_tabs {
   set_time_limit(240s)
-  tab = review_of(race_a())
+  tab = quiet_tab()
+  run(tab, race_a())
+  ask_stewards(tab)
   first_grades = grades(tab, 16)
   ride_from(tab, 17)
   ride(tab, "Piston vents; Cinder 4; Piston 3")
@@ -196,7 +182,9 @@ test "case 5: a race from the book can be ridden again, and leaving that is no l
 
 test "case 6: a practice from turn 1 is a whole race, and still isn't entered" with test_tabs {
   set_time_limit(240s)
-  tab = review_of(race_b())
+  tab = quiet_tab()
+  run(tab, race_b())
+  ask_stewards(tab)
   ride_from(tab, 1)
   expect label(tab) == ["Practice from turn 1"] and heats(tab) == List<Text>.filled(4, "Heat 0")
   expect positions(tab)
@@ -272,7 +260,9 @@ test "a damaged practice is dropped, and the tab's own race is left" with test_t
 
 test "a practice that a full browser refuses goes on, and isn't entered later" with test_tabs {
   set_time_limit(240s)
-  tab = review_of(race_a())
+  tab = quiet_tab()
+  run(tab, race_a())
+  ask_stewards(tab)
   tab.set_storage_full(true)
   ride_from(tab, 17)
   expect tab.screen().contains("couldn't be saved")

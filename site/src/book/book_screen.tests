@@ -1,10 +1,9 @@
 import test_tabs { BrowserTab, css, role, wait }
-import ./cases {
-  await_stewards, load, no_races, open_book, quiet_tab, rows, start_another, three_races, totals,
-}
-import ../helpers { pressure, saved_race }
-import ../review/chart { read_line }
 import ../testing/races { first_turns, race_a, race_b, race_c }
+import ../testing/readings { no_races, pressure, read_line, rows, saved_race, totals }
+import ../testing/steps {
+  await_stewards, load, open_book, quiet_tab, start_another, tab_to, three_races,
+}
 
 with test_tabs
 
@@ -151,15 +150,6 @@ test "a long book has pages, and an old race leads back to its own" {
   expect rows(tab).size == 2 and tab.is_focused("Review race 1")
   tab.resize(390, 800)
   expect not tab.overflows_horizontally(css("html"))
-}
-
-pub fn tab_to(tab: BrowserTab, target: Str) {
-  for _ in 0..20 {
-    if tab.is_focused(target) { return }
-    tab.press("tab")
-  }
-
-  expect tab.is_focused(target)
 }
 
 test "the book can be opened, read, cleared and left by keyboard" {

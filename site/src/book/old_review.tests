@@ -1,14 +1,11 @@
-import test_tabs { BrowserTab, css, wait }
-import ./cases { await_stewards, load, open_book, quiet_tab, rows, start_another, three_races }
-import ../helpers { pressure, saved_race }
+import test_tabs { css, wait }
 import ../testing/races { race_a, race_b, written }
+import ../testing/readings { pressure, rows, saved_race }
+import ../testing/steps {
+  await_stewards, load, open_book, open_old, quiet_tab, start_another, three_races,
+}
 
 with test_tabs
-
-pub fn open_old(tab: BrowserTab, number: Int) {
-  tab.click("Review race {number}")
-  await_stewards(tab)
-}
 
 test "case 3: old races open with their own rivals and results, and mine is left alone" {
   set_time_limit(120s)

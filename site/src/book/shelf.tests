@@ -1,17 +1,16 @@
 import json
 import random
 import test_tabs { BrowserTab, role, wait }
-import ./cases {
-  await_stewards, duplicate_of, load, no_races, open_book, quiet_tab, rows, run, start_another,
-  totals,
-}
-import ../helpers { pressure, saved_race }
 import ../testing/races { first_turns, race_a, race_b, race_c, race_d }
+import ../testing/readings { entry_path, no_races, pressure, rows, saved_race, totals }
+import ../testing/steps {
+  await_stewards, duplicate_of, load, open_book, quiet_tab, run, start_another,
+}
 
 with test_tabs
 
 fn stored_entry(tab: BrowserTab, race: SavedRace) -> Entry? {
-  file = try tab.stored_file("form-book/{Entry.of(race, Clock.now(), 0).key()}")
+  file = try tab.stored_file(entry_path(race))
   json.try_decode<Entry>(file.text())
 }
 
@@ -107,7 +106,7 @@ test "a cleared race stays out when a tab stores it late, and its review closes"
   set_time_limit(120s)
   (first, second) = (quiet_tab(), quiet_tab())
   load(first, race_c())
-  key = "form-book/{Entry.of(saved_race(first), Clock.now(), 0).key()}"
+  key = entry_path(saved_race(first))
   start_another(first)
   open_book(first)
   first.click("Review race 1")
@@ -137,7 +136,7 @@ test "a race is entered even if its tab hasn't heard that the book was cleared" 
 fn enter_three(tab: BrowserTab) -> Text {
   load(tab, race_a())
   load(tab, race_b())
-  key = "form-book/{Entry.of(saved_race(tab), Clock.now(), 0).key()}"
+  key = entry_path(saved_race(tab))
   load(tab, race_c())
   start_another(tab)
   key
@@ -172,12 +171,7 @@ test "a row whose stored figures are damaged is reviewed again" {
   tab = quiet_tab()
   load(tab, race_a())
   open_book(tab)
-  damage(
-    tab,
-    "form-book/{Entry.of(saved_race(tab), Clock.now(), 0).key()}",
-    `"luck":108`,
-    `"luck":8`,
-  )
+  damage(tab, entry_path(saved_race(tab)), `"luck":108`, `"luck":8`)
   await_stewards(tab)
   expect rows(tab) == ["Race 1 Mad Jack Won by 17 +5.3 +10.8 0.54"]
 }

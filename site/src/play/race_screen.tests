@@ -1,9 +1,9 @@
 import test_tabs { BrowserTab, becomes_true, css, open_tab, wait }
-import ../helpers { open_race, positions, pressure, saved_race, vent }
-import ../review/review_screen { open_review, tenths }
 import ../rules/rival { Rival }
 import ../saved { SavedRace }
 import ../testing/races { baffling_race, first_turns, short_race, three_on_the_verge }
+import ../testing/readings { positions, pressure, saved_race, tenths, vent }
+import ../testing/steps { ask_stewards, open_race, open_review }
 
 with test_tabs
 
@@ -42,8 +42,7 @@ test "in a whole race, you hiccup just when the spin is within the odds on the b
 
   lead = saved_race(tab).replay().field.lead(:you)
   expect tab.has_text(css(".finish h2"), "by {lead.abs()} length")
-  tab.click("Ask the stewards")
-  expect becomes_true(10s, () => tab.is_visible(css(".account")))
+  ask_stewards(tab)
   expect tenths(tab.texts(css(".account .margin dd"))[0]) == 10 * lead
 }
 

@@ -1,9 +1,10 @@
 import test_tabs { BrowserTab, css }
-import ../helpers { open_race, pressure }
 import ../rules/race { Race }
 import ../rules/turn { Slot, Turn, decide }
 import ../saved { SavedRace }
 import ../testing/races { first_turns, short_race, written }
+import ../testing/readings { pressure }
+import ../testing/steps { open_race }
 
 with test_tabs
 

@@ -1,22 +1,9 @@
-import test_tabs { BrowserTab, css }
-import ./review_screen { open_review, tenths }
+import test_tabs { css }
 import ../testing/races { short_race }
+import ../testing/readings { read_line, tenths }
+import ../testing/steps { open_review }
 
 with test_tabs
-
-fn number(text: Text?) -> F64 { (text else "").to_float() else panic("that isn't a number") }
-
-// Reads a line off the chart in tenths, by the labels on its axis.
-pub fn read_line(tab: BrowserTab, line: Str) -> List<Int> {
-  top_label = tab.texts(css(".chart .amount")).last() else panic("the axis has labels")
-  top = number(tab.attribute(css(".chart .amount", text: top_label), "y")) - 4.0
-  zero = number(tab.attribute(css(".chart .zero"), "y1"))
-  per_unit = 10.0 * F64(tenths(top_label)) / (zero - top)
-  (tab.attribute(css(".chart polyline.{line}"), "points") else "").split(' ').list().map(point => {
-    ((zero - number(point.cut(',').1.map(y => "{y}"))) * per_unit).round()
-      .to_int_clamped(-9999, 9999)
-  })
-}
 
 test "the lines step by each turn's cost and luck, and end at the account's totals" {
   set_time_limit(120s)

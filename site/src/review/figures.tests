@@ -1,4 +1,4 @@
-import ./review_screen { tenths }
+import ../testing/readings { tenths }
 
 // A margin can't pass 40 lengths, and this goes well beyond that.
 test "every figure reads back with its own sign and size" {

@@ -1,8 +1,6 @@
 import test_tabs { BrowserTab, css }
-import ./review_screen { open_review }
-import ../book/cases { open_book }
-import ../book/old_review { open_old }
 import ../testing/races { race_d, race_e }
+import ../testing/steps { inspect, open_book, open_old, open_review }
 
 with test_tabs
 
@@ -11,7 +9,7 @@ fn highlights(tab: BrowserTab) -> List<Text> { tab.texts(css(".highlights button
 test "gambling a sure win away isn't a good call, though its grade and its luck stand" {
   set_time_limit(120s)
   tab = open_review(race_d())
-  tab.type(css(".stepper input"), "14")
+  inspect(tab, 15)
   expect tab.texts(css(".choice")) == ["Sound Piston, vent was a sure win."]
   expect tab.has_text(css(".spin"), "That was −2.2 lengths of luck for you.")
   expect tab.texts(css(".account .total dd")) == ["+9.7", "−4.8", "+9.0"]

@@ -1,12 +1,11 @@
 import test_tabs { css }
-import ./review_screen { open_review, tenths }
 import ../rules/highlight { Highlight }
 import ../saved { SavedRace }
 import ../testing/races { first_turns, followed_by, notes_on, short_race, written }
+import ../testing/readings { tenths }
+import ../testing/steps { inspect, open_review }
 
 with test_tabs
-
-fn slider() -> Text { css("input[type=range]") }
 
 test "a turn is chosen by the chart, the slider or the arrows, which stop at the ends" {
   set_time_limit(120s)
@@ -19,16 +18,16 @@ test "a turn is chosen by the chart, the slider or the arrows, which stop at the
   tab.click("Next turn")
   expect tab.texts(css("#inspector h3")) == ["Turn 8: Mad Jack chose Cinder, pressure 1"]
   expect tab.name_of(css(".inspector > svg")).contains("Cinder is at 9.")
-  tab.type(slider(), "16")
+  inspect(tab, 17)
   expect tab.is_disabled("Next turn") and tab.is_enabled("Previous turn")
-  tab.type(slider(), "0")
+  inspect(tab, 1)
   expect tab.is_disabled("Previous turn")
 }
 
 test "the choices are listed best first, and the cost is the gap to the one chosen" {
   set_time_limit(120s)
   tab = open_review(short_race())
-  tab.type(slider(), "6")
+  inspect(tab, 7)
   margins = tab.texts(css(".options b")).map(text => tenths(text))
   expect margins.size == 9 and margins == margins.sorted().reversed()
   expect tab.texts(css(".options .chosen > span")).join(" ").trim() == "Kettle, pressure 4 75%"
@@ -46,8 +45,8 @@ test "the same choice gets the same grade and the same figures, whether or not i
   luckier.turns.remove_range(8, 10)
   expect short_race().turns[..7] == followed_by(first_turns(luckier, 6), "Kettle 4, hiccup").turns
   (unlucky, lucky) = (open_review(short_race()), open_review(luckier))
-  unlucky.type(slider(), "6")
-  lucky.type(slider(), "6")
+  inspect(unlucky, 7)
+  inspect(lucky, 7)
   expect unlucky.texts(css(".choice, .options li")) == lucky.texts(css(".choice, .options li"))
   expect unlucky.has_text(css(".spin"), "That was −") and lucky.has_text(css(".spin"), "That was +")
 }
@@ -55,7 +54,7 @@ test "the same choice gets the same grade and the same figures, whether or not i
 test "a 25% gamble's expected mark is three quarters of the way from its hiccup to its clean stride" {
   set_time_limit(120s)
   tab = open_review(short_race())
-  tab.type(slider(), "0")
+  inspect(tab, 1)
   x = ["hiccup", "expected", "clean"].map(mark => {
     box = tab.bounding_box(css(".chosen .{mark}"))
     box.x + box.width / 2.0
@@ -71,7 +70,7 @@ test "every turn is shown with its own options, figures, spin and luck" {
   for i, turn in short_race().replay().turns {
     (note, odds) = (Note(turn), 5 * turn.decision.risk())
     options = note.assessment.options
-    tab.type(slider(), "{i}")
+    inspect(tab, i + 1)
     expect tab.texts(css(".options .name")) == options.map(option => words.move_name(option.move))
     expect tab.texts(css(".options .odds")) == options.map(option => "{5 * option.risk}%")
     expect tab.texts(css(".options b")).map(text => tenths(text))
@@ -120,7 +119,7 @@ test "a sure win is marked and listed first, and is named if it was passed up, h
     ("Piston 1, hiccup; Rivet 1; Piston 1", "Sound Piston, vent was a sure win.", "−0.1"),
   )
   tab = open_review(followed_by(race_to_a_sure_win(), ending))
-  tab.type(slider(), "20")
+  inspect(tab, 21)
   expect tab.name_of(css(".inspector > svg"))
     == "Kettle is home. Piston is at 18. Cinder is home. Rivet is on the verge at 13."
   expect tab.texts(css(".options li"))[..2]

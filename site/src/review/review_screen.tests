@@ -1,24 +1,13 @@
-import test_tabs { BrowserTab, becomes_true, css, role }
+import test_tabs { css, role }
 import ./figures { plain }
-import ../book/cases { load, open_book, quiet_tab, start_another }
-import ../book/old_review { open_old }
-import ../helpers { open_race }
-import ../saved { SavedRace }
 import ../testing/races { baffling_race, cursed_race, race_f, short_race }
+import ../testing/readings { tenths, what_best_means }
+import ../testing/steps {
+  ask_stewards, inspect, load, open_book, open_old, open_race, open_review, quiet_tab,
+  start_another,
+}
 
 with test_tabs
-
-pub fn open_review(race: SavedRace) -> BrowserTab {
-  tab = open_race(race)
-  tab.click("Ask the stewards")
-  expect becomes_true(10s, () => tab.is_visible(css(".account")))
-  tab
-}
-
-// Reads a figure such as "−1.5" as tenths.
-pub fn tenths(text: Str) -> Int {
-  text.replace("−", "-").replace(".", "").to_int() else panic("that isn't a figure")
-}
 
 test "the account adds up to the real margin, and the summary repeats it" {
   set_time_limit(120s)
@@ -42,8 +31,7 @@ test "a race that's lost to the wheel is called that, and no hiccup is called a 
   tab = open_race(race)
   expect tab.texts(css(".commentary h2, .finish h2"))
     == ["Mad Jack wins", "Mad Jack beat you by {left} lengths."]
-  tab.click("Ask the stewards")
-  expect becomes_true(10s, () => tab.is_visible(css(".account")))
+  ask_stewards(tab)
   expect tab.texts(css(".review h2")) == ["Robbed by the wheel"]
   [judgment, luck, margin] = tab.texts(css(".account .total dd")).map(text => tenths(text))
     else panic("the account has three totals")
@@ -76,8 +64,6 @@ test "the account counts the hiccups, and those that the odds promised" {
   expect details[0].ends_with("of 9 best") and details[1].ends_with("of 8 best")
 }
 
-pub const what_best_means = "Sure wins aside, the best choice is the one with the best expected margin, which isn't always the one that's likeliest to win."
-
 test "the order that's likeliest to win can be a Mistake, and the review's foot says why" {
   set_time_limit(120s)
   tab = quiet_tab()
@@ -85,7 +71,7 @@ test "the order that's likeliest to win can be a Mistake, and the review's foot 
   start_another(tab)
   open_book(tab)
   open_old(tab, 1)
-  tab.type(css(".stepper input"), "22")
+  inspect(tab, 23)
   expect tab.texts(css(".choice")) == ["Mistake Piston, pressure 3 was worth 3.5 lengths more."]
   expect tab.has_text(css(".method"), what_best_means)
 }

@@ -1,7 +1,8 @@
 import test_tabs { css }
 import ./figures { plain }
-import ./review_screen { open_review, tenths }
 import ../testing/races { baffling_race, short_race }
+import ../testing/readings { tenths }
+import ../testing/steps { open_review }
 
 with test_tabs
 

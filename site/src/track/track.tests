@@ -1,8 +1,9 @@
 import random
 import test_tabs { BoundingBox, BrowserTab, css, wait }
-import ../helpers { open_race, pressure, saved_race }
 import ../saved { SavedRace, SavedTurn }
 import ../testing/races { spun, three_on_the_verge }
+import ../testing/readings { pressure, saved_race }
+import ../testing/steps { open_race }
 
 with test_tabs
 

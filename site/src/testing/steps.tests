@@ -1,12 +1,12 @@
-// Steps that the page's tests share.
+// What the page's tests do to a tab.
 import json
 import test_tabs { BrowserTab, becomes_true, css, open_blank_tab, wait }
-import ../helpers { pressure, saved_race }
+import ./races { first_turns, race_a, race_b, race_c }
+import ./readings { pressure, saved_race }
 import ../rules/rival { Rival }
 import ../saved { SavedRace }
-import ../testing/races { first_turns, race_a, race_b, race_c }
 
-// A tab with the sound off, which keeps a test out of Chromium.
+// The sound is off and there are few frames, so that a long wait is quick to test.
 pub fn quiet_tab() -> BrowserTab {
   tab = open_blank_tab()
   tab.store(:local, "sound", "false")
@@ -24,7 +24,8 @@ pub fn duplicate_of(original: BrowserTab) -> BrowserTab {
   tab
 }
 
-// One with no id is as the page before the form book saved it, and is entered if it's finished.
+// Opens the page afresh, with this race as the tab's own. One with no id is as the page before the
+// form book saved it, and is entered if it's finished.
 pub fn load(tab: BrowserTab, race: SavedRace) {
   without_id = `{"rival":` + json.encode(race.rival) + `,"turns":` + json.encode(race.turns) + "}"
   tab.store(
@@ -33,8 +34,15 @@ pub fn load(tab: BrowserTab, race: SavedRace) {
     if race.id.is_empty() { without_id } else { json.encode(race) },
     is_heard: false,
   )
-  tab.reload()
+  tab.visit("/")
   wait(100ms)
+}
+
+// Loads the race in a new tab, which has the sound on and every frame.
+pub fn open_race(race: SavedRace) -> BrowserTab {
+  tab = open_blank_tab()
+  load(tab, race)
+  tab
 }
 
 // Takes the race's last turn on the page, which is still showing it afterward. Nothing can load
@@ -58,6 +66,45 @@ pub fn start_another(tab: BrowserTab, rival: Rival = :jack) {
   tab.click("Race {rival.label}")
 }
 
+pub fn tab_to(tab: BrowserTab, target: Str) {
+  for _ in 0..20 {
+    if tab.is_focused(target) { return }
+    tab.press("tab")
+  }
+
+  expect tab.is_focused(target)
+}
+
+pub fn ask_stewards(tab: BrowserTab) {
+  expect becomes_true(10s, () => tab.is_visible("Ask the stewards"))
+  tab.click("Ask the stewards")
+  expect becomes_true(10s, () => tab.is_visible(css(".account")))
+}
+
+pub fn open_review(race: SavedRace) -> BrowserTab {
+  tab = open_race(race)
+  ask_stewards(tab)
+  tab
+}
+
+// The first turn is 1, as it is on the page.
+pub fn inspect(tab: BrowserTab, turn: Int) { tab.type(css(".stepper input"), "{turn - 1}") }
+
+pub fn await_stewards(tab: BrowserTab) {
+  wait(100ms)
+  expect becomes_true(60s, () => not tab.has_text(css("main"), "conferring"))
+}
+
+pub fn open_book(tab: BrowserTab) {
+  tab.click("Form book")
+  await_stewards(tab)
+}
+
+pub fn open_old(tab: BrowserTab, number: Int) {
+  tab.click("Review race {number}")
+  await_stewards(tab)
+}
+
 // Runs A, B and C without asking the stewards, and starts B while A is still being shown.
 pub fn three_races() -> BrowserTab {
   tab = quiet_tab()
@@ -69,20 +116,3 @@ pub fn three_races() -> BrowserTab {
   start_another(tab, rival: :engine)
   tab
 }
-
-pub fn open_book(tab: BrowserTab) {
-  tab.click("Form book")
-  await_stewards(tab)
-}
-
-pub fn await_stewards(tab: BrowserTab) {
-  wait(100ms)
-  expect becomes_true(60s, () => not tab.has_text(css("main"), "conferring"))
-}
-
-pub fn rows(tab: BrowserTab) -> List<Text> { tab.texts(css(".book tbody tr")) }
-
-// Races, judgment, luck, Unforeseen, margin, hiccups, and then what was given away.
-pub fn totals(tab: BrowserTab) -> List<Text> { tab.texts(css(".totals dd")) }
-
-pub const no_races = "No races here yet. Each one is entered when you finish it or give it up."

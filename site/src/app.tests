@@ -1,5 +1,5 @@
 import test_tabs { css, open_blank_tab, open_tab, role, wait }
-import ./rules/field { stride }
+import ./testing/fields { stride }
 import ./testing/races { written }
 import ./testing/readings { positions, pressure, saved_race, vent }
 import ./testing/steps { open_race }

@@ -62,7 +62,7 @@ test "a practice keeps just the turns before its own, with their spins" {
   expect json.decode<Practice>(json.encode(made)) == made
 }
 
-test "case 1: only my own turns can be ridden again, from the field that they had" with test_tabs {
+test "only my own turns can be ridden again, from the field that they had" with test_tabs {
   set_time_limit(120s)
   tab = quiet_tab()
   run(tab, race_a())
@@ -89,7 +89,7 @@ test "case 1: only my own turns can be ridden again, from the field that they ha
   })
 }
 
-test "case 2: the same order is spun afresh, and that spin outlasts a reload" with test_tabs {
+test "the same order is spun afresh, and that spin outlasts a reload" with test_tabs {
   set_time_limit(120s)
   tab = quiet_tab()
   run(tab, race_a())
@@ -112,8 +112,7 @@ fn grades(tab: BrowserTab, count: Int) -> List<Text> {
   })
 }
 
-test "cases 3 and 4: a practice is reviewed whole, isn't entered, and can be ridden again"
-    with test_tabs {
+test "a practice is reviewed whole, isn't entered, and can be ridden again" with test_tabs {
   set_time_limit(240s)
   tab = quiet_tab()
   run(tab, race_a())
@@ -149,8 +148,7 @@ test "cases 3 and 4: a practice is reviewed whole, isn't entered, and can be rid
   expect heats(tab)[0] == "Heat 0" and tab.texts(css(".piston .odds"))[2] == "15% hiccup"
 }
 
-test "case 5: a race from the book can be ridden again, and leaving that is no loss"
-    with test_tabs {
+test "a race from the book can be ridden again, and leaving that is no loss" with test_tabs {
   set_time_limit(240s)
   first = three_races()
   wait(100ms)
@@ -180,7 +178,7 @@ test "case 5: a race from the book can be ridden again, and leaving that is no l
   expect rows(tab).size == 4 and rows(tab)[0].starts_with("Race 4 The Engine")
 }
 
-test "case 6: a practice from turn 1 is a whole race, and still isn't entered" with test_tabs {
+test "a practice from turn 1 is a whole race, and still isn't entered" with test_tabs {
   set_time_limit(240s)
   tab = quiet_tab()
   run(tab, race_b())

@@ -1,5 +1,4 @@
-import ./rules/field { places, stride }
-import ./rules/turn { decide }
+import ./testing/fields { decide, places, stride }
 
 test "a saved race comes back as it was" (steps: List<(u8, Slot)>, rival: Rival) {
   var race = Race()

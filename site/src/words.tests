@@ -1,5 +1,6 @@
-import ./rules/field { field_at, stride, vent, with_horse }
-import ./rules/turn { Slot, decide }
+import ./rules/field { field_at, with_horse }
+import ./rules/turn { Slot }
+import ./testing/fields { decide, stride, vent }
 
 fn told(field: Field, move: Move, slot: Slot) -> Text {
   commentary(Turn { decision: decide(field, move), slot })

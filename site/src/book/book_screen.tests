@@ -7,7 +7,7 @@ import ../testing/steps {
 
 with test_tabs
 
-test "case 1: three races are listed newest first, and one with no turns adds nothing" {
+test "three races are listed newest first, and one with no turns adds nothing" {
   set_time_limit(120s)
   tab = three_races()
   start_another(tab)
@@ -23,7 +23,7 @@ test "case 1: three races are listed newest first, and one with no turns adds no
   expect read_line(tab, "luck") == [0, 108, -6, 20]
 }
 
-test "case 2: the choice of rival governs the book, and races keep their numbers" {
+test "the choice of rival governs the book, and races keep their numbers" {
   set_time_limit(120s)
   tab = three_races()
   open_book(tab)
@@ -40,7 +40,7 @@ test "case 2: the choice of rival governs the book, and races keep their numbers
   expect rows(tab).size == 3
 }
 
-test "case 6: the latest ten races get a figure of their own once there are more than ten" {
+test "the latest ten races get a figure of their own once there are more than ten" {
   set_time_limit(240s)
   tab = quiet_tab()
   load(tab, race_b())

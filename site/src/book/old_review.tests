@@ -7,7 +7,7 @@ import ../testing/steps {
 
 with test_tabs
 
-test "case 3: old races open with their own rivals and results, and mine is left alone" {
+test "old races open with their own rivals and results, and mine is left alone" {
   set_time_limit(120s)
   tab = three_races()
   tab.click(pressure("kettle", 4))

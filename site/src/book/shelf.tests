@@ -48,7 +48,7 @@ fn clear_book(tab: BrowserTab) {
   wait(100ms)
 }
 
-test "case 7: clearing asks first, empties every tab for good, and spares a race under way" {
+test "clearing asks first, empties every tab for good, and spares a race under way" {
   set_time_limit(240s)
   (first, second) = (quiet_tab(), quiet_tab())
   run(first, race_a())
@@ -148,7 +148,7 @@ fn damage(tab: BrowserTab, key: Str, from: Str, to: Str) {
   tab.store_file(key, text.replace(from, to).bytes)
 }
 
-test "case 8: a damaged entry is left out and counted, and the next race is entered as usual" {
+test "a damaged entry is left out and counted, and the next race is entered as usual" {
   set_time_limit(480s)
   tab = quiet_tab()
   key = enter_three(tab)
@@ -227,7 +227,7 @@ test "an old save that can't keep its id isn't entered until it can" {
   expect rows(tab).size == 1
 }
 
-test "case 4: reloads, Back and a duplicated tab add nothing, and the same spins again add one" {
+test "reloads, Back and a duplicated tab add nothing, and the same spins again add one" {
   set_time_limit(240s)
   tab = quiet_tab()
   run(tab, race_a())
@@ -345,7 +345,7 @@ fn finish_together(first: BrowserTab, second: BrowserTab) -> Bool {
   [first, second].all(tab => saved_race(tab).replay().field.winner() is not none)
 }
 
-test "case 5: two tabs that finish at the same moment list both races alike, as a new tab does" {
+test "two tabs that finish at the same moment list both races alike, as a new tab does" {
   set_time_limit(480s)
   (first, second) = (quiet_tab(), quiet_tab())
   while not finish_together(first, second) {

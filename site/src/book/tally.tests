@@ -1,7 +1,7 @@
 import ../testing/races { notes_on, race_a, race_b, race_c }
 
 // If a change to the grading moves these, raise `grading_edition` in entry.stet.
-test "your choices cost what the owner says, and a lead that's given up is a loss" {
+test "each race has the cost of your own choices, and a lead that's given up is a loss" {
   set_time_limit(120s)
   tallies = [race_a(), race_b(), race_c()].map(race => Tally.of(notes_on(race)))
   expect tallies.map(tally => (tally.turns, tally.cost)) == [(9, 49), (10, 67), (3, 24)]

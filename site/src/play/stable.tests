@@ -1,7 +1,8 @@
 import test_tabs { BrowserTab, css }
 import ../rules/race { Race }
-import ../rules/turn { Slot, Turn, decide }
+import ../rules/turn { Slot, Turn }
 import ../saved { SavedRace }
+import ../testing/fields { decide }
 import ../testing/races { first_turns, short_race, written }
 import ../testing/readings { pressure }
 import ../testing/steps { open_race }

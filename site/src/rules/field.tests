@@ -1,3 +1,8 @@
+import ../testing/fields { places, stride, vent }
+
+// These three can't be in testing/ with the other helpers, since only this module can build a
+// Field.
+
 // Four cold horses on the rail. The first two are yours.
 pub fn field_at(
   kettle: Position,
@@ -21,14 +26,6 @@ pub fn swapped(field: Field) -> Field {
   [kettle, piston, cinder, rivet] = field.horses
   Field { horses: [cinder, rivet, kettle, piston], to_move: field.to_move.other() }
 }
-
-pub fn places(field: Field) -> List<Int> { field.horses.map(horse => horse.at) }
-
-pub fn stride(runner: Runner, pressure: Pressure) -> Move {
-  Move { runner, order: :stride(pressure) }
-}
-
-pub fn vent(runner: Runner) -> Move { Move { runner, order: :vent } }
 
 test "pressure sets the stride and the odds, and heat adds to the odds" {
   cold = Horse {}

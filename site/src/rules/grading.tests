@@ -1,7 +1,7 @@
-import ./field { Field, field_at, stride, vent, with_horse }
+import ./field { Field, field_at, with_horse }
 import ./horse { Horse }
 import ./move { Move }
-import ./turn { decide }
+import ../testing/fields { decide, stride, trot_home_or_kick, vent, vent_and_trot_home }
 
 expect [0, 1, 5, 6, 14, 15].map(grade_for)
   == [:best, :sound, :sound, :doubtful, :doubtful, :mistake]
@@ -24,17 +24,6 @@ test "in these finishes, with Cinder far back, a safe trot home is graded best o
   (behind, heat) = (each(1..=8), each(0, 5, 10))
   field = with_horse(field_at(20, 17, 3, 0), :rivet, Horse { at: 17 - behind, heat })
   expect assess(decide(field, stride(:piston, 1))).grade() is :best | :sound
-}
-
-// Rivet can't get home in one stride, so Piston can vent and then trot home at no risk.
-pub fn vent_and_trot_home() -> Field {
-  hot = with_horse(field_at(20, 0, 20, 0), :piston, Horse { at: 18, heat: 3 })
-  with_horse(hot, :rivet, Horse { at: 13, is_aside: true })
-}
-
-// Piston can trot home now, but a hiccup would kick the boiling Rivet further back.
-pub fn trot_home_or_kick() -> Field {
-  with_horse(field_at(20, 19, 20, 0), :rivet, Horse { at: 18, heat: 10 })
 }
 
 // A move's expected margin, its cost and its grade.

@@ -1,5 +1,5 @@
-import ./field { field_at, stride }
-import ./review { note_of }
+import ./field { field_at }
+import ../testing/fields { note_of, stride }
 
 test "each highlight is your own strongest example, if there is one" {
   field = field_at(20, 14, 20, 19)

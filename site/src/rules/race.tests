@@ -1,5 +1,4 @@
-import ./field { places, stride }
-import ./turn { decide }
+import ../testing/fields { decide, places, stride }
 
 test "a turn counts once" {
   var race = Race()

@@ -1,12 +1,7 @@
 import random
-import ./field { field_at, stride }
-import ./move { Move }
+import ./field { field_at }
 import ./rival { Rival }
-import ./turn { Slot, decide }
-
-pub fn note_of(field: Field, move: Move, slot: Slot) -> Note {
-  Note(Turn { decision: decide(field, move), slot })
-}
+import ../testing/fields { note_of, stride }
 
 test "a good gamble that fails is still the best move, and the loss is luck" {
   field = field_at(20, 14, 20, 19)

@@ -1,9 +1,9 @@
 import random
-import ./field { field_at, stride, swapped, vent, with_horse }
-import ./grading { trot_home_or_kick, vent_and_trot_home }
+import ./field { field_at, swapped, with_horse }
 import ./horse { Horse }
 import ./move { Side }
 import ./turn { Turn }
+import ../testing/fields { stride, trot_home_or_kick, vent, vent_and_trot_home }
 
 test "every rival has a move until the race is over" (field: Field, rival: Rival) {
   expect (rival.decide(field) is none) == (field.winner() is not none)

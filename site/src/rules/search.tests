@@ -1,6 +1,7 @@
-import ./field { field_at, stride, vent, with_horse }
+import ./field { field_at, with_horse }
 import ./horse { Horse, percent }
-import ./turn { Turn, decide }
+import ./turn { Turn }
+import ../testing/fields { decide, stride, vent }
 
 test "a last gamble is weighed at its odds" {
   // Piston is six out, and Rivet is sure to finish next. A clean stride wins by one, and a hiccup

@@ -1,8 +1,4 @@
-import ./field { stride }
-
-pub fn decide(field: Field, move: Move) -> Decision {
-  Decision.of(field, move) else panic("the test's move isn't allowed")
-}
+import ../testing/fields { decide, stride }
 
 test "at 25%, the first five slots are hiccups" {
   decision = decide(Field(), stride(:kettle, 4))

@@ -1,5 +1,5 @@
-import ./field { Field, stride }
-import ./turn { decide }
+import ./field { Field }
+import ../testing/fields { decide, stride }
 
 test "about a quarter of 4,000 spins at 25% are hiccups" {
   decision = decide(Field(), stride(:kettle, 4))

@@ -1,5 +1,6 @@
 import ../rules/field { Field }
-import ../rules/turn { Slot, decide }
+import ../rules/turn { Slot }
+import ../testing/fields { decide }
 
 fn is_at(pose: Pose, place: Pose) -> Bool {
   gaps = [

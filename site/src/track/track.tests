@@ -21,7 +21,7 @@ fn touch(ones: [BoundingBox], others: [BoundingBox]) -> Bool {
   ones.any(one => others.any(other => one.overlaps(other)))
 }
 
-// Everything that's drawn over onesthing that it shouldn't be. Horses that aren't on the verge may
+// Everything that's drawn over something that it shouldn't be. Horses that aren't on the verge may
 // stand partly in front of each other.
 fn collisions(tab: BrowserTab, field: Field) -> List<Text> {
   words = tab.bounding_boxes(css(".stage :is(h2, p, .dial text, .sign-words)"))

@@ -4,7 +4,7 @@
 A test tab's Back always loads the page afresh, so this needs a real browser.
 """
 from support.chromium import open_tab
-from support.game import at_the_review, play_a_round, race, saved_practice, saved_race, store, wait_for_you
+from support.game import at_the_review, open_race, play_a_round, race, saved_practice, saved_race, store, wait_for_you
 
 # As the page is revived, this notes the heading that it draws first.
 WATCH_FOR_REVIVAL = """addEventListener('pageshow', () =>
@@ -81,9 +81,7 @@ def back_is_like_a_reload(tab, earlier, leave, later, heading):
 
 def back_keeps_a_practice_apart(tab):
     """The page was left in a race, and is revived in a practice that a later visit began."""
-    store(tab, race("jack", 1, 14))
-    tab.visit("/")
-    wait_for_you(tab)
+    open_race(tab, race("jack", 1, 14))
     tab.run(WATCH_FOR_REVIVAL)
     store(tab, race("jack", 1, 15))
     tab.visit("/?again")

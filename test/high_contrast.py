@@ -4,7 +4,7 @@ from support import contrast
 from support.book import enter, rows
 from support.chromium import open_tab
 from support.contrast import LEGIBLE, VISIBLE, on_part, set_theme
-from support.game import at_the_review, race_a, store, wait_for_you
+from support.game import at_the_review, open_race, race_a
 
 faults = []
 
@@ -20,9 +20,7 @@ def count(selector):
 
 
 def the_race():
-    store(tab, race_a(8))
-    tab.visit("/")
-    wait_for_you(tab)
+    open_race(tab, race_a(8))
     expect_plain(contrast.of_pressing, "[aria-label=Sound]")
     for _ in ["on", "off"]:
         expect_plain(contrast.of_mark, "[aria-label=Sound] svg > *")

@@ -6,10 +6,10 @@ The parts are found on the page, so one that's added later is tried too.
 import json
 
 from support import contrast
-from support.book import enter, rows
+from support.book import enter, enter_copies, rows
 from support.chromium import open_tab
 from support.contrast import LEGIBLE, VISIBLE, set_theme
-from support.game import at_the_review, race_a, store, wait_for_you
+from support.game import at_the_review, open_race, race_a
 
 # The track and the horses are pictures, which bring their own ground and keep their colors.
 PICTURES = ":is(.stage, .inspector, .horse-card > header) > svg *"
@@ -78,22 +78,9 @@ def sweep(screen):
                     faults.append(f"{screen}, {theme}: {part['kind']}: {what} has a contrast of {ratio:.1f}")
 
 
-def open_race(saved):
-    store(tab, saved)
-    tab.visit("/")
-    wait_for_you(tab)
-
-
-def enter_copies(saved, count):
-    copies = [{**saved, "id": f"copy-{i}", "ended": "2027-01-01T00:00:00Z", "volume": 0} for i in range(count)]
-    tab.visit("/icon.svg")
-    tab.run(f"sessionStorage.unentered = {json.dumps(json.dumps({'entries': copies}))}")
-    tab.visit("/")
-
-
 with open_tab() as tab:
     tab.send("Emulation.setDeviceMetricsOverride", width=1280, height=800, deviceScaleFactor=1, mobile=False)
-    open_race(race_a(8))
+    open_race(tab, race_a(8))
     sweep("the race")
     for dialog in ["Rules", "New race"]:
         tab.click(f'[aria-label="{dialog}"]')
@@ -101,7 +88,7 @@ with open_tab() as tab:
         tab.click("dialog footer button")
 
     # Piston is in the gate, and Kettle is in its way.
-    open_race(race_a(2))
+    open_race(tab, race_a(2))
     tab.text(".own")
     sweep("a warning about your own horse")
 
@@ -112,7 +99,7 @@ with open_tab() as tab:
     tab.click(".findings button")
     sweep("a practice")
 
-    enter_copies(race_a(1), 30)
+    enter_copies(tab, race_a(1), 30)
     rows(tab, 25)
     sweep("the book")
     tab.click(".tools > .ghost")

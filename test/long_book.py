@@ -2,9 +2,9 @@
 """With 500 reviewed races, the book opens within about a second, and racing is no slower."""
 import json
 
-from support.book import enter, old_save, rows, wait_until_stored
+from support.book import enter, enter_copies, old_save, rows
 from support.chromium import open_tab
-from support.game import race, store, wait_for_you
+from support.game import open_race, race
 
 READ_AN_ENTRY = """new Promise(done => indexedDB.open('stet-files/').onsuccess = opened => {
   const files = opened.target.result.transaction('files').objectStore('files')
@@ -27,9 +27,7 @@ def best_of_three(tab, button, shown):
     """The other scripts run beside this one, so any one try may be held up."""
     times = []
     for _ in range(3):
-        store(tab, race("jack", 1, 0))
-        tab.visit("/")
-        wait_for_you(tab)
+        open_race(tab, race("jack", 1, 0))
         times.append(ms_until(tab, button, shown))
     return min(times)
 
@@ -45,11 +43,7 @@ with open_tab() as tab:
     enter(tab, old_save("jack", 1, 15))
     rows(tab, 1)
     entry = json.loads(tab.wait_for(f"{READ_AN_ENTRY}.then(text => text.includes('seal') && text)"))
-    copies = {"entries": [{**entry, "id": f"copy-{i}"} for i in range(499)]}
-    tab.visit("/icon.svg")
-    tab.run(f"sessionStorage.unentered = {json.dumps(json.dumps(copies))}")
-    tab.visit("/")
-    wait_until_stored(tab)
+    enter_copies(tab, entry, 499)
 
     opening = best_of_three(tab, "#form-book", ".book tbody tr")
     assert "500 won, 0 lost" in tab.text(".totals") and "conferring" not in tab.text(".book")

@@ -4,7 +4,7 @@
 A test tab always has a worker, so this needs a real browser.
 """
 from support.chromium import open_tab
-from support.game import at_the_review, race, saved_race, store, wait_for_you
+from support.game import at_the_review, open_race, race, saved_race, store, written
 
 # Each takes the place of the browser's Worker, which is `Real`.
 WORKERS = {
@@ -17,15 +17,8 @@ WORKERS = {
 }
 
 
-def turn(runner, pressure, slot):
-    return {"move": {"runner": runner, "order": {"stride": pressure}}, "slot": slot}
-
-
 def reply(tab, rival):
-    opening = [turn("piston", 2, 19), turn("cinder", 4, 0), turn("kettle", 4, 0)]
-    store(tab, {"rival": rival, "turns": opening})
-    tab.visit("/")
-    wait_for_you(tab)
+    open_race(tab, written(rival, "Piston 2; Cinder 4, hiccup; Kettle 4, hiccup"))
     return saved_race(tab)["turns"][3]["move"]
 
 

@@ -1,5 +1,9 @@
 """Steps in the form book that the scripts share."""
+import json
+
 from .game import race, store
+
+OUTBOX = "sessionStorage.unentered"
 
 
 def old_save(rival, pressure, count):
@@ -14,8 +18,17 @@ def enter(tab, saved):
     wait_until_stored(tab)
 
 
+def enter_copies(tab, entry, count):
+    """Has the page store copies of an entry or a race, by leaving them in the tab's outbox."""
+    copies = [{"ended": "2027-01-01T00:00:00Z", "volume": 0, **entry, "id": f"copy-{i}"} for i in range(count)]
+    tab.visit("/icon.svg")
+    tab.run(f"{OUTBOX} = {json.dumps(json.dumps({'entries': copies}))}")
+    tab.visit("/")
+    wait_until_stored(tab)
+
+
 def wait_until_stored(tab):
-    tab.wait_for("JSON.parse(sessionStorage.unentered).entries.length == 0")
+    tab.wait_for(f"JSON.parse({OUTBOX}).entries.length == 0")
 
 
 def give_up(tab):

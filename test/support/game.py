@@ -2,26 +2,44 @@
 import json
 
 
+def written(rival, turns, id=""):
+    """A race, spelled as in site/src/testing/races.tests."""
+    return {"id": id, "rival": rival, "turns": [read_turn(words) for words in turns.split("; ")]}
+
+
+def read_turn(words):
+    runner, order = words.split(",")[0].lower().split()
+    return {"move": {"runner": runner, "order": "vent" if order == "vents" else {"stride": int(order)}},
+            "slot": 0 if words.endswith("hiccup") else 19}
+
+
+def first_turns(saved, count):
+    return {**saved, "id": f"{saved['id']}-{count}", "turns": saved["turns"][:count]}
+
+
 def race(rival, pressure, count):
     """The first `count` turns of a race with no hiccups, which you win on the 15th."""
-    runners = ["kettle", "cinder"] * 4 + ["piston", "rivet"] * 4
-    return {"id": f"{rival}-{pressure}-{count}", "rival": rival, "turns": [
-        {"move": {"runner": runner, "order": {"stride": pressure if i % 2 else 4}}, "slot": 19}
-        for i, runner in enumerate(runners[:count])]}
+    rounds = [f"Kettle 4; Cinder {pressure}"] * 4 + [f"Piston 4; Rivet {pressure}"] * 4
+    return first_turns(written(rival, "; ".join(rounds), id=f"{rival}-{pressure}"), count)
 
 
 def race_a(count=17):
-    """The first `count` turns of the owner's race A. Pressure 0 is a vent, and a ! is a hiccup."""
-    runners = {"K": "kettle", "P": "piston", "C": "cinder", "R": "rivet"}
-    return {"id": f"a-{count}", "rival": "jack", "turns": [
-        {"move": {"runner": runners[turn[0]], "order": "vent" if turn[1] == "0" else {"stride": int(turn[1])}},
-         "slot": 0 if turn.endswith("!") else 19}
-        for turn in "K3 C4! K3 R4 K4 C4 P4 R4 K4 C4! P3! C0 P3 C4 P2 C4 P3".split()[:count]]}
+    """The first `count` turns of race A, which you win by 17."""
+    turns = ("Kettle 3; Cinder 4, hiccup; Kettle 3; Rivet 4; Kettle 4; Cinder 4; Piston 4; Rivet 4; Kettle 4; "
+             "Cinder 4, hiccup; Piston 3, hiccup; Cinder vents; Piston 3; Cinder 4; Piston 2; Cinder 4; Piston 3")
+    return first_turns(written("jack", turns, id="a"), count)
 
 
 def store(tab, saved):
     tab.visit("/icon.svg")
     tab.run(f"sessionStorage.race = {json.dumps(json.dumps(saved))}")
+
+
+def open_race(tab, saved):
+    """Returns once it's your turn, or the race is over."""
+    store(tab, saved)
+    tab.visit("/")
+    wait_for_you(tab)
 
 
 def saved_race(tab):

@@ -1,8 +1,8 @@
 import test_tabs { css, open_blank_tab, open_tab, role, wait }
 import ./testing/fields { stride }
 import ./testing/races { written }
-import ./testing/readings { positions, pressure, saved_race, vent }
-import ./testing/steps { open_race }
+import ./testing/readings { positions, pressure, rows, saved_race, totals, vent }
+import ./testing/steps { open_race, quiet_tab }
 
 with test_tabs
 
@@ -202,4 +202,39 @@ test "you can't move while the rival's wheel is still spinning" {
   expect tab.is_visible("Cinder, pressure 4") and saved_race(tab).turns.size == 2
   tab.press("1")
   expect saved_race(tab).turns.size == 2
+}
+
+// Each line is a key and its value, just as the page of that date stored them. Its book has A, B
+// and C, all reviewed, and B's first six turns are waiting for a practice from turn 9 of A.
+const stored_in_january_2027: Str = embed "testing/stored_in_january_2027.txt"
+
+test "a race, a practice and a book that an earlier page stored all open as they were" {
+  set_time_limit(120s)
+  tab = quiet_tab()
+  for line in stored_in_january_2027.lines() {
+    (key, some(value)) = line.cut(' ') else panic("a line has a value")
+    if key.starts_with("form-book/") {
+      tab.store_file(key, value.bytes)
+    } else {
+      tab.store(:tab, key, value, is_heard: false)
+    }
+  }
+
+  tab.reload()
+  wait(100ms)
+  expect tab.is_visible("Practice from turn 9")
+  expect positions(tab) == "Kettle is at 16. Piston is at 6. Cinder is at 4. Rivet is at 11."
+  tab.click("Resume your race")
+  expect tab.texts(css(".stage h2")) == ["Your turn", "Miss Pym"]
+  expect positions(tab)
+    == "Kettle is at 6. Piston is in the gate. Cinder is at 11. Rivet is in the gate."
+
+  // No time passes here, so the stewards can't have gone through them again.
+  tab.click("Form book")
+  expect rows(tab) == [
+    "Race 3 Miss Pym Gave up −0.7 +2.6 0.80",
+    "Race 2 Miss Pym Lost by 18 −6.0 −11.4 0.67",
+    "Race 1 Mad Jack Won by 17 +5.3 +10.8 0.54",
+  ]
+  expect totals(tab)[..3] == ["1 won, 2 lost", "−1.4", "+2.0"]
 }

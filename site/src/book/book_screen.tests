@@ -1,6 +1,9 @@
+import json
 import test_tabs { BrowserTab, css, role, wait }
-import ../testing/races { first_turns, race_a, race_b, race_c }
-import ../testing/readings { no_races, pressure, read_line, rows, saved_race, totals }
+import ./entry { Entry, Findings }
+import ../saved { SavedRace }
+import ../testing/races { first_turns, notes_on, race_a, race_b, race_c }
+import ../testing/readings { entry_path, no_races, pressure, read_line, rows, saved_race, totals }
 import ../testing/steps {
   await_stewards, load, open_book, quiet_tab, start_another, tab_to, three_races,
 }
@@ -150,6 +153,42 @@ test "a long book has pages, and an old race leads back to its own" {
   expect rows(tab).size == 2 and tab.is_focused("Review race 1")
   tab.resize(390, 800)
   expect not tab.overflows_horizontally(css("html"))
+}
+
+// A tab whose book has this many races with A's turns, which the stewards have finished with.
+fn book_of_race_a(count: Int) -> BrowserTab {
+  tab = quiet_tab()
+  findings = Findings.of(notes_on(race_a()))
+  for i in 0..count {
+    race = SavedRace { ..race_a(), id: "copy-{i}" }
+    reviewed = Entry { ..Entry.of(race, Clock.now(), 0), findings }
+    tab.store_file(entry_path(race), json.encode(reviewed).bytes)
+  }
+
+  tab.reload()
+  tab
+}
+
+test "the chart numbers no more than ten of its races, evenly spaced" {
+  set_time_limit(120s)
+  (count, numbers) =
+    each((10, "1 2 3 4 5 6 7 8 9 10"), (11, "2 4 6 8 10"), (27, "3 6 9 12 15 18 21 24 27"))
+  tab = book_of_race_a(count)
+  open_book(tab)
+  expect tab.texts(css(".chart .count")).join(" ") == "Race {numbers}"
+}
+
+test "once you've left the book, it opens with all rivals again, and on its first page" {
+  set_time_limit(120s)
+  tab = book_of_race_a(27)
+  open_book(tab)
+  tab.click("Mad Jack")
+  tab.click("Next page")
+  expect rows(tab).size == 2
+  tab.click("Back to the race")
+  open_book(tab)
+  expect tab.texts(css(".segmented [aria-pressed=true]")) == ["All rivals"]
+  expect rows(tab).size == 25 and rows(tab)[0].starts_with("Race 27 ")
 }
 
 test "the book can be opened, read, cleared and left by keyboard" {

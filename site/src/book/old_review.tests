@@ -51,6 +51,19 @@ test "a race that's given up level, after one turn, has a review" {
   expect tab.texts(css(".account .margin dd")) == ["0.0"]
 }
 
+test "a race with one faultless turn has no highlights, and its review opens on that turn" {
+  set_time_limit(120s)
+  tab = quiet_tab()
+  load(tab, written(:jack, ["Kettle 4"]))
+  start_another(tab)
+  open_book(tab)
+  expect rows(tab) == ["Race 1 Mad Jack Gave up 0.0 +1.4 0.00"]
+  open_old(tab, 1)
+  expect tab.count(css(".highlights button")) == 0
+  expect tab.texts(css("#inspector h3")) == ["Turn 1: You chose Kettle, pressure 4"]
+  expect tab.texts(css(".choice")) == ["Best The stewards found nothing better."]
+}
+
 test "an old review and this tab's own don't get mixed up" {
   set_time_limit(120s)
   tab = quiet_tab()

@@ -132,14 +132,15 @@ test "a race is entered even if its tab hasn't heard that the book was cleared" 
   expect rows(tab) == ["Race 1 Miss Pym Gave up −0.7 +2.6 0.80"]
 }
 
-// Enters A, B and C, and returns the key of B's entry.
-fn enter_three(tab: BrowserTab) -> Text {
+// Enters A, B and C, and returns where A's and B's entries are stored.
+fn enter_three(tab: BrowserTab) -> (Text, Text) {
   load(tab, race_a())
+  first = entry_path(saved_race(tab))
   load(tab, race_b())
-  key = entry_path(saved_race(tab))
+  second = entry_path(saved_race(tab))
   load(tab, race_c())
   start_another(tab)
-  key
+  (first, second)
 }
 
 fn damage(tab: BrowserTab, key: Str, from: Str, to: Str) {
@@ -151,7 +152,7 @@ fn damage(tab: BrowserTab, key: Str, from: Str, to: Str) {
 test "a damaged entry is left out and counted, and the next race is entered as usual" {
   set_time_limit(480s)
   tab = quiet_tab()
-  key = enter_three(tab)
+  (_, key) = enter_three(tab)
   (from, to) = each((`{`, "?"), ("kettle", "rivet"), (`"turns":[{`, `"turns":[],"gone":[{`))
   damage(tab, key, from, to)
   open_book(tab)
@@ -164,6 +165,17 @@ test "a damaged entry is left out and counted, and the next race is entered as u
   expect rows(tab).size == 3 and rows(tab)[0] == "Race 3 Mad Jack Won by 17 +5.3 +10.8 0.54"
   clear_book(tab)
   expect tab.is_visible(no_races) and not tab.screen().contains("couldn’t be read")
+}
+
+test "two damaged entries are both counted, and take no numbers" {
+  set_time_limit(120s)
+  tab = quiet_tab()
+  (first, second) = enter_three(tab)
+  damage(tab, first, `{`, "?")
+  damage(tab, second, "kettle", "rivet")
+  open_book(tab)
+  expect rows(tab) == ["Race 1 Miss Pym Gave up −0.7 +2.6 0.80"]
+  expect tab.is_visible("2 races couldn’t be read, and are left out.")
 }
 
 test "a row whose stored figures are damaged is reviewed again" {

@@ -3,8 +3,8 @@ import ../rules/race { Race }
 import ../rules/turn { Slot, Turn }
 import ../saved { SavedRace }
 import ../testing/fields { decide }
-import ../testing/races { first_turns, short_race, written }
-import ../testing/readings { pressure }
+import ../testing/races { first_turns, race_a, short_race, written }
+import ../testing/readings { pressure, vent }
 import ../testing/steps { open_race }
 
 with test_tabs
@@ -73,6 +73,19 @@ test "a horse on the verge is offered shorter strides, at the same odds" {
     == ["15% hiccup", "20% hiccup", "30% hiccup", "40% hiccup", "no risk"]
   tab.hover(pressure("piston", 2))
   expect tab.attribute(css(".mark.stride"), "cx") == tab.attribute(css(".number", text: "7"), "x")
+}
+
+test "a vent between both of the rival's horses says that it blows both, and does" {
+  tab = open_race(written(:jack, ["Kettle 3, hiccup; Cinder 4; Piston 4; Rivet 4"]))
+  expect tab.texts(css(".piston .order:last-child .effect > span")) == ["blows both"]
+  tab.click(vent("piston"))
+  expect tab.texts(css("[role=log] p"))[1] == "Piston vents, and blows Cinder and Rivet aside."
+}
+
+test "a horse that's home has no orders" {
+  tab = open_race(first_turns(race_a(), 10))
+  expect tab.count(css(".kettle .order")) == 0 and tab.count(css(".piston .order")) == 5
+  expect tab.texts(css(".kettle .resting")) == ["Safely home, and having a rub down."]
 }
 
 // Kettle ends up cold at 4, with Piston at 8, Cinder at 3 and Rivet at 7.

@@ -1,6 +1,6 @@
 import test_tabs { css, role }
 import ./figures { plain }
-import ../testing/races { baffling_race, cursed_race, race_f, short_race }
+import ../testing/races { baffling_race, cursed_race, race_b, race_f, short_race }
 import ../testing/readings { tenths, what_best_means }
 import ../testing/steps {
   ask_stewards, inspect, load, open_book, open_old, open_race, open_review, quiet_tab,
@@ -42,6 +42,15 @@ test "a race that's lost to the wheel is called that, and no hiccup is called a 
   expect tab.texts(css(".account .part dd"))[0] == "0.0"
   expect tab.count(css(".chart .hiccup")) > 0 and tab.count(css(".chart .mistake")) == 0
   expect tab.texts(css(".highlights b")) == ["Good call, bad spin"]
+}
+
+test "a race that's lost through both judgment and luck blames the greater" {
+  set_time_limit(120s)
+  tab = open_review(race_b())
+  expect tab.texts(css(".review h2")) == ["Mostly bad luck"]
+  expect tab.texts(css(".summary")) == [
+    "Miss Pym beat you by 18 lengths. You lost 6.0 lengths through judgment, and lost 11.4 lengths through luck.",
+  ]
 }
 
 test "a race that the stewards can't explain is called that, with the account's figures" {

@@ -12,9 +12,9 @@ limits site
   // So the claim on the speaker, in app.stet, covers every sound.
   only site/src/speaker may use Media
   // By the claims in app.stet, these are a handler's only ways to change a race. So the form book has none.
-  only site/src/dialogs may use site/src/game.start
-  only site/src/app, site/src/play/stable may use site/src/game.choose
+  only site/src/dialogs may use site/src/game/game.start
+  only site/src/app, site/src/play/stable may use site/src/game/game.choose
   // A review can start a practice, which leaves the race as it was.
-  only site/src/review/review_screen may use site/src/game.ride_again
+  only site/src/review/review_screen may use site/src/game/game.ride_again
 
 ui site/

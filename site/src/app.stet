@@ -5,7 +5,11 @@ import ./book/book
 import ./book/book_screen { BookScreen }
 import ./book/shelf
 import ./dialogs { NewRaceDialog, RulesDialog }
-import ./game
+import ./game/game
+import ./game/on_screen
+import ./game/own_practice
+import ./game/own_race
+import ./game/rival_rider
 import ./keys
 import ./play/practice_label { PracticeLabel }
 import ./play/race_screen { RaceScreen }
@@ -21,13 +25,14 @@ import ./speaker
 // Each function that's let off here has claims of its own.
 claim never uses Random except [wheel.spin]
 claim never uses wheel.spin except [game.take_turn]
-claim never uses game.take_turn except [game.choose, game.ride_for_rival]
+claim never uses game.take_turn except [game.choose, rival_rider.ride]
 claim never uses Race.add except [game.take_turn, SavedRace.replay]
-claim never uses game.save except [game.start, game.take_turn, game.name_race]
-claim never uses game.save_practice except [game.ride_again, game.take_turn, game.leave_practice]
+claim never uses own_race.save except [game.start, game.take_turn, own_race.adopt]
+claim never uses own_practice.save except [game.ride_again, game.take_turn, game.leave_practice]
+claim never uses on_screen.show except [game.take_turn]
 
 // A race is only entered as it ends, and the book is only cleared once you've agreed.
-claim never uses shelf.enter except [game.start, game.take_turn, game.name_race]
+claim never uses shelf.enter except [game.start, game.take_turn, own_race.adopt]
 claim before shelf.clear() { dialog.confirm returned true }
 
 // Sound off means silence, whichever handler or task wants to make a noise.

@@ -1,18 +1,21 @@
 // The dialogs for starting a race and for reading the rules.
 import widgets/dialog
 import ./book/book
-import ./game
+import ./game/game
+import ./game/on_track
+import ./game/own_practice
+import ./game/own_race
 import ./rules/rival { Rival }
 
 pub view NewRaceDialog(on.close) {
   <dialog.Dialog aria-label="Choose a rival" on.close={on.close()}>
     <h2>"Choose a rival"</h2>
-    if game.is_under_way and game.practice is not none {
+    if own_race.is_under_way and own_practice.saved is not none {
       <p>
         <strong>"This gives up the race that you left for this practice."</strong>
         " That race goes in the form book as a loss, and the practice doesn’t count."
       </p>
-    } else if game.is_under_way {
+    } else if own_race.is_under_way {
       <p>
         <strong>"This gives up the race that you’re in."</strong>
         " It goes in the form book as a loss."
@@ -23,7 +26,7 @@ pub view NewRaceDialog(on.close) {
         <button
           class="rival plain"
           aria-label="Race {rival.label}"
-          autofocus={rival == game.rival}
+          autofocus={rival == on_track.rival}
           on.click={
             game.start(rival)
             book.close()

@@ -1,6 +1,8 @@
 // The screen on which a race is run.
 import ./stable { HeatGauge, Stable }
-import ../game
+import ../game/on_screen
+import ../game/on_track
+import ../game/preview
 import ../review/stewards
 import ../rules/move { Runner }
 import ../screen
@@ -11,10 +13,10 @@ import ../words
 
 pub view RaceScreen(on.race_again) {
   <div class="stage">
-    <Track course={screen.course} field={game.field} playback={game.playback}>
-      if game.preview is some(move) {
-        <Plan course={screen.course} field={game.field} move={move}/>
-        <Dial course={screen.course} risk={game.field.risk(move)} slot={none}/>
+    <Track course={screen.course} field={on_screen.field} playback={on_screen.playback}>
+      if preview.order is some(move) {
+        <Plan course={screen.course} field={on_screen.field} move={move}/>
+        <Dial course={screen.course} risk={on_screen.field.risk(move)} slot={none}/>
       } else {
         <LastSpin/>
       }
@@ -22,12 +24,12 @@ pub view RaceScreen(on.race_again) {
     <Commentary/>
     <RivalStable/>
   </div>
-  if game.winner is none { <Stable/> } else { <Finish on.race_again={on.race_again()}/> }
+  if on_screen.winner is none { <Stable/> } else { <Finish on.race_again={on.race_again()}/> }
 }
 
 view Finish(on.race_again) {
   <section class="finish">
-    <h2>{words.result(game.field, game.rival)}</h2>
+    <h2>{words.result(on_screen.field, on_track.rival)}</h2>
     <p>"But was it judgment, or was it luck?"</p>
     <div class="row">
       <button class="primary" autofocus on.click={stewards.open()}>"Ask the stewards"</button>
@@ -37,35 +39,35 @@ view Finish(on.race_again) {
 }
 
 view LastSpin() {
-  live last_turn = game.race.turns.last()
+  live last_turn = on_track.race.turns.last()
   live risk = @last_turn?.decision.risk() else 0
 
   <Dial
     course={screen.course}
     risk={@risk}
     slot={if @risk > 0 { @last_turn?.slot } else { none }}
-    spun={game.playback?.spun() else 1.0}
+    spun={on_screen.playback?.spun() else 1.0}
   />
 }
 
 fn headline() -> Text {
-  if game.playback is some(playing) { return words.move_name(playing.turn.decision.move) }
-  if game.winner is some(side) {
-    return if side == :you { "You win!" } else { "{game.rival.label} wins" }
+  if on_screen.playback is some(playing) { return words.move_name(playing.turn.decision.move) }
+  if on_screen.winner is some(side) {
+    return if side == :you { "You win!" } else { "{on_track.rival.label} wins" }
   }
 
-  if game.is_your_turn { "Your turn" } else { "{game.rival.label} is thinking…" }
+  if on_screen.is_your_turn { "Your turn" } else { "{on_track.rival.label} is thinking…" }
 }
 
 view Commentary() {
   <div class="commentary">
     <h2>{headline()}</h2>
     <div role="log">
-      if game.turns_told == 0 {
+      if on_screen.turns_told == 0 {
         <p>"Get both blue horses home first. More pressure goes further, but may hiccup."</p>
       }
-      for i in max(game.turns_told - 2, 0)..game.turns_told {
-        <p>{words.commentary(game.race.turns[i])}</p>
+      for i in max(on_screen.turns_told - 2, 0)..on_screen.turns_told {
+        <p>{words.commentary(on_track.race.turns[i])}</p>
       }
     </div>
   </div>
@@ -73,16 +75,16 @@ view Commentary() {
 
 view RivalStable() {
   <div class="rival-stable">
-    <h2>{game.rival.label}</h2>
+    <h2>{on_track.rival.label}</h2>
     for runner in [Runner.cinder, Runner.rivet] key runner.name {
-      horse = game.field.horse(runner)
+      horse = on_screen.field.horse(runner)
       <p class="rival-horse {runner.name}">
         <span><b>{runner.label}</b> " {words.whereabouts(horse)}"</span>
         if not horse.is_home() { <HeatGauge heat={horse.heat}/> }
       </p>
     }
     <p class="to-run">
-      "Left to run: you {game.field.remaining(:you)}, {game.rival.label} {game.field.remaining(:rival)}"
+      "Left to run: you {on_screen.field.remaining(:you)}, {on_track.rival.label} {on_screen.field.remaining(:rival)}"
     </p>
   </div>
 }

@@ -1,5 +1,7 @@
 // The controls: a card for each of your horses, with a button for each order.
-import ../game
+import ../game/game
+import ../game/on_screen
+import ../game/preview
 import ../keys
 import ../rules/effects { blown_aside, setback }
 import ../rules/field { Field }
@@ -16,7 +18,7 @@ pub view Stable() {
 }
 
 view HorseCard(runner: Runner) {
-  live horse = game.field.horse(runner)
+  live horse = on_screen.field.horse(runner)
 
   <section class="horse-card {runner.name}" aria-label={runner.label}>
     <header>
@@ -32,7 +34,7 @@ view HorseCard(runner: Runner) {
     } else {
       <div class="orders">
         for i, order in orders key i {
-          <OrderButton field={game.field} move={Move { runner, order }}/>
+          <OrderButton field={on_screen.field} move={Move { runner, order }}/>
         }
       </div>
     }
@@ -53,12 +55,12 @@ view OrderButton(field: Field, move: Move) {
   <button
     class="order plain"
     aria-keyshortcuts={keys.key_for(move)}
-    aria-disabled={not (game.is_your_turn and field.allows(move))}
+    aria-disabled={not (on_screen.is_your_turn and field.allows(move))}
     on.click={game.choose(move)}
-    on.pointerenter={game.eye(move)}
-    on.pointerleave={game.look_away(move)}
-    on.focus={game.eye(move)}
-    on.blur={game.look_away(move)}
+    on.pointerenter={preview.eye(move)}
+    on.pointerleave={preview.look_away(move)}
+    on.focus={preview.eye(move)}
+    on.blur={preview.look_away(move)}
   >
     <span class="sr-only">"{move.runner.label},"</span>
     match move.order {

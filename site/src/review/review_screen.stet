@@ -7,7 +7,8 @@ import ./inspector { Inspector }
 import ./stewards
 import ./turn_table { TurnTable }
 import ../book/book
-import ../game
+import ../game/game
+import ../game/on_track
 import ../rules/highlight { Highlight }
 import ../rules/race { Race }
 import ../rules/review { Note }
@@ -16,11 +17,11 @@ import ../words
 
 pub view ReviewScreen(on.race_again) {
   if stewards.is_ready {
-    <Review notes={stewards.notes} race={game.race} rival={game.rival}>
+    <Review notes={stewards.notes} race={on_track.race} rival={on_track.rival}>
       <button class="primary" on.click={on.race_again()}>"Race again"</button>
     </Review>
   } else {
-    <Conferring done={stewards.notes.size} turns={game.race.turns.size}/>
+    <Conferring done={stewards.notes.size} turns={on_track.race.turns.size}/>
   }
 }
 

@@ -1,30 +1,31 @@
 // The review's state. The stewards set to work as soon as a race is over.
 import ../background
-import ../game
+import ../game/on_screen
+import ../game/on_track
 import ../rules/review { Note }
 import ../rules/turn { Turn }
 
 pub var notes: List<Note> = []
 var is_asked_for = false
 
-pub live is_ready = game.winner is not none and @notes.size == game.race.turns.size
-pub live is_open = @is_asked_for and game.winner is not none
+pub live is_ready = on_screen.winner is not none and @notes.size == on_track.race.turns.size
+pub live is_open = @is_asked_for and on_screen.winner is not none
 
 // A review is never of some other race, however the stewards were interrupted.
-tested claim if @is_ready { @notes.map(note => note.turn) == game.race.turns }
+tested claim if @is_ready { @notes.map(note => note.turn) == on_track.race.turns }
 
 task forget_last_race {
-  restart on game.race
+  restart on on_track.race
 
   @notes = []
   @is_asked_for = false
 }
 
 task confer {
-  run while game.winner is not none
-  restart on game.race
+  run while on_screen.winner is not none
+  restart on on_track.race
 
-  for turn in copy game.race.turns {
+  for turn in copy on_track.race.turns {
     note = await note_on(turn)
     @notes.push(note)
   }

@@ -1,9 +1,9 @@
 import test_tabs { BrowserTab, open_blank_tab, open_tab, wait }
-import ./rules/move { Side }
-import ./rules/race { Race }
-import ./testing/races { followed_by, written }
-import ./testing/readings { pressure, saved_race }
-import ./testing/steps { duplicate_of, load, open_race, quiet_tab, start_another }
+import ../rules/move { Side }
+import ../rules/turn { Turn }
+import ../testing/races { followed_by, written }
+import ../testing/readings { pressure, saved_race }
+import ../testing/steps { duplicate_of, load, open_race, quiet_tab, start_another }
 
 with test_tabs
 

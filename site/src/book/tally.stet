@@ -1,7 +1,7 @@
 // The form book's figures for one race, or for several added together. None has been rounded.
 import json { Json }
-import ../rules/horse { slot_count }
-import ../rules/review { Gains, Note, ledger }
+import ../rules/gains { Gains, chart_points }
+import ../rules/review { Note, ledger }
 import ../rules/rounding { divide_rounded }
 import ../rules/search { Tenths }
 import ../rules/verdict { form }
@@ -33,7 +33,7 @@ pub fn Tally.of(notes: [Note]) -> Tally {
 
   claim if form(notes, :you) returns shown {
     result.hiccups == shown.hiccups
-      and result.tenths_of_hiccups_due() == shown.tenths_of_hiccups_due
+      and result.tenths_of_hiccups_due() == shown.tenths_of_hiccups_due()
   }
 
   claim result.turns == own.size and result.hiccups == own.count(note => note.turn.hiccuped())
@@ -60,7 +60,7 @@ pub fn Tally.of(notes: [Note]) -> Tally {
     turns: yours.turns,
     cost: -account.your_choices,
     hiccups: yours.hiccups,
-    red_slots: notes.filter(note => note.side() == :you).sum(note => note.turn.decision.risk()),
+    red_slots: yours.red_slots,
   }
 }
 
@@ -80,10 +80,12 @@ pub fn Tally.given_away(self) -> Int {
 pub fn Tally.tenths_of_hiccups_due(self) -> Int {
   claim if @red_slots >= 0 { is_nearest(result, 10 * @red_slots, 20) }
 
-  divide_rounded(10 * @red_slots, slot_count)
+  gains.tenths_of_hiccups_due(@red_slots)
 }
 
-pub fn Tally.unforeseen(self) -> Tenths { @margin - @judgment - @luck }
+fn Tally.gains(self) -> Gains { Gains { judgment: @judgment, luck: @luck } }
+
+pub fn Tally.unforeseen(self) -> Tenths { @gains().unforeseen_in(@margin) }
 
 spec fn is_total(sum: Tally, tallies: [Tally]) -> Bool {
   sum.wins == tallies.sum(tally => tally.wins)
@@ -131,18 +133,5 @@ pub fn running_totals(tallies: [Tally]) -> List<Gains> {
   claim result.size == tallies.size + 1
   claim every count in 0..=tallies.size { is_point_after(result[count], tallies[..count]) }
 
-  var so_far = Gains {}
-  var points: List<Gains> = [so_far]
-  for done, tally in tallies {
-    invariant points.size == done + 1 and so_far == points[done]
-
-    // The points so far are already right, and adding one leaves them alone.
-    invariant every count in 0..=done { is_point_after(points[count], tallies[..count]) }
-
-    so_far.judgment += tally.judgment
-    so_far.luck += tally.luck
-    points.push(so_far)
-  }
-
-  points
+  chart_points(tallies.map(tally => tally.gains()))
 }

@@ -34,5 +34,5 @@ view Part(name: Str, detail: Str, amount: Tenths) {
 fn accuracy(form: Form) -> Text { "{form.best_moves} of {form.turns} best" }
 
 fn fortune(form: Form) -> Text {
-  "{form.hiccups.with_noun("hiccup", "hiccups")}, {plain(form.tenths_of_hiccups_due)} expected"
+  "{form.hiccups.with_noun("hiccup", "hiccups")}, {plain(form.tenths_of_hiccups_due())} expected"
 }

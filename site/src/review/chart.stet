@@ -2,7 +2,8 @@
 // form book draws the same lines, race by race.
 import ./figures { signed }
 import ./scale { Scale }
-import ../rules/review { Gains, Note, running_gains }
+import ../rules/gains { Gains }
+import ../rules/review { Note, running_gains }
 import ../rules/search { Tenths }
 import ../screen
 

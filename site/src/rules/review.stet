@@ -1,5 +1,6 @@
 // The stewards' account of a whole race. All of its totals are from your point of view.
 import ./field { Field }
+import ./gains { Gains, chart_points }
 import ./grading { Assessment, Grade }
 import ./move { Side }
 import ./search { Tenths }
@@ -43,9 +44,6 @@ pub proof fn a_note_reports_its_own_turn(note: Note) {
   claim note.luck() == got - chosen.expected()
 }
 
-// What you've gained on the rival.
-pub data Gains { judgment: Tenths = 0, luck: Tenths = 0 }
-
 pub fn Note.gains(self) -> Gains {
   spec sign = if is_yours(self) { 1 } else { -1 }
   claim result.judgment == -sign * @cost() and result.luck == sign * @luck()
@@ -68,24 +66,10 @@ pub fn running_gains(notes: [Note]) -> List<Gains> {
   claim result.size == notes.size + 1
   claim every count in 0..=notes.size { are_totals(result[count], notes[..count]) }
 
-  var total = Gains {}
-  var points: List<Gains> = [total]
-  for done, note in notes {
-    invariant points.size == done + 1 and total == points[done]
-
-    // The points so far are already right, and adding one leaves them alone.
-    invariant every count in 0..=done { are_totals(points[count], notes[..count]) }
-
-    total.judgment += note.gains().judgment
-    total.luck += note.gains().luck
-    points.push(total)
-  }
-
-  points
+  chart_points(notes.map(note => note.gains()))
 }
 
-// Where the winning margin came from. The search only sees so far, and `unforeseen` is the part
-// that it can't put down to any choice or spin, along with the worth of moving first.
+// Where the winning margin came from.
 pub data Ledger {
   your_choices: Tenths,
   rival_choices: Tenths,
@@ -98,7 +82,9 @@ pub fn Ledger.judgment(self) -> Tenths { @your_choices + @rival_choices }
 
 pub fn Ledger.luck(self) -> Tenths { @your_spins + @rival_spins }
 
-pub fn Ledger.unforeseen(self) -> Tenths { @margin - @judgment() - @luck() }
+pub fn Ledger.unforeseen(self) -> Tenths {
+  Gains { judgment: @judgment(), luck: @luck() }.unforeseen_in(@margin)
+}
 
 spec fn lengths_ahead(field: Field) -> Int {
   field.horse(:kettle).at

@@ -1,8 +1,7 @@
 // What the stewards make of a race as a whole.
-import ./horse { slot_count }
+import ./gains
 import ./move { Side }
 import ./review { Ledger, Note }
-import ./rounding { divide_rounded }
 
 // Whichever did most for the winner. A tie goes to the one that's listed first.
 pub type Cause = judgment | luck | unforeseen
@@ -23,7 +22,7 @@ pub fn verdict(ledger: Ledger) -> Verdict {
   Verdict { winner, cause, was_opposed: min(judgment, luck) < 0 }
 }
 
-pub data Form { turns: Int, best_moves: Int, hiccups: Int, tenths_of_hiccups_due: Int }
+pub data Form { turns: Int, best_moves: Int, hiccups: Int, red_slots: Int }
 
 pub fn form(notes: [Note], side: Side) -> Form {
   own = notes.filter(note => note.side() == side)
@@ -31,9 +30,8 @@ pub fn form(notes: [Note], side: Side) -> Form {
     turns: own.size,
     best_moves: own.count(note => note.grade() == :best),
     hiccups: own.count(note => note.turn.hiccuped()),
-    tenths_of_hiccups_due: divide_rounded(
-      10 * own.sum(note => note.turn.decision.risk()),
-      slot_count,
-    ),
+    red_slots: own.sum(note => note.turn.decision.risk()),
   }
 }
+
+pub fn Form.tenths_of_hiccups_due(self) -> Int { gains.tenths_of_hiccups_due(@red_slots) }

@@ -27,6 +27,18 @@ body {
 dialog { color: var(--cream); background: var(--panel); border: 1px solid var(--line) }
 h1, h2, h3 { font-family: var(--font-heading) }
 
+/* The review and the form book are both reports: a title bar, and then a grid of panels. */
+.report { display: grid; grid-template-columns: minmax(0, 1fr) 23rem; gap: 0.75rem; margin-top: 1rem }
+.report > :is(.bar, .whole) { grid-column: 1 / -1 }
+.report > .bar { display: flex; flex-wrap: wrap; align-items: center; justify-content: space-between; gap: 0.5rem 1rem }
+.report-title { margin: 0; color: var(--brass); font-size: clamp(1.6rem, 4vw, 2.3rem); line-height: 1.15; outline: none }
+.report > .panel { --row-background: var(--panel); min-width: 0; padding: 0.75rem 1rem; border: 1px solid var(--line); border-radius: 12px; background: var(--panel) }
+
+@media (max-width: 1000px) {
+  .report { grid-template-columns: minmax(0, 1fr) }
+  .report > .panel { padding: 0.6rem }
+}
+
 /* Your stable is in blues, and the rival's is in reds. */
 .kettle { --livery: #35b5c4 }
 .piston { --livery: #6c97f0 }

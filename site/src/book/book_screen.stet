@@ -45,14 +45,14 @@ view Races(on.leave) {
     if is_agreed { @is_clear_refused = not shelf.clear() }
   }
 
-  <div class="book">
-    <header>
-      <h2 tabindex="-1" autofocus>"Form book"</h2>
+  <div class="book report">
+    <header class="bar">
+      <h2 class="report-title" tabindex="-1" autofocus>"Form book"</h2>
       <button class="primary" on.click={on.leave()}>
         if stewards.is_open { "Back to the review" } else { "Back to the race" }
       </button>
     </header>
-    <div class="tools whole">
+    <div class="tools bar">
       <RivalChoice/>
       <button class="ghost" on.click={ask_to_clear()}>"Clear the book"</button>
     </div>

@@ -1,5 +1,6 @@
 // The sum that leads from choices and spins to the winning margin.
 import ./figures { plain, signed }
+import ../report/sums { Sum, Sums }
 import ../rules/review { Ledger, Note }
 import ../rules/search { Tenths }
 import ../rules/verdict { Form, form }
@@ -8,27 +9,25 @@ pub view Account(notes: List<Note>, ledger: Ledger, rival: Str) {
   live yours = form(notes, :you)
   live theirs = form(notes, :rival)
 
-  <dl class="account">
-    <Total kind="judgment" name="Judgment" amount={ledger.judgment()}/>
+  <Sums class="account">
+    <Sum class="total judgment" name="Judgment" amount={signed(ledger.judgment())}/>
     <Part name="Your choices" detail={accuracy(@yours)} amount={ledger.your_choices}/>
     <Part name="{rival}’s choices" detail={accuracy(@theirs)} amount={ledger.rival_choices}/>
-    <Total kind="luck" name="Luck" amount={ledger.luck()}/>
+    <Sum class="total luck" name="Luck" amount={signed(ledger.luck())}/>
     <Part name="Your spins" detail={fortune(@yours)} amount={ledger.your_spins}/>
     <Part name="{rival}’s spins" detail={fortune(@theirs)} amount={ledger.rival_spins}/>
-    <div class="rest">
-      <dt>"Unforeseen " <small>"and going first"</small></dt>
-      <dd>{signed(ledger.unforeseen())}</dd>
-    </div>
-    <Total kind="margin" name="Your margin" amount={ledger.margin}/>
-  </dl>
-}
-
-view Total(kind: Literal, name: Str, amount: Tenths) {
-  <div class="total {kind}"><dt>{name}</dt><dd>{signed(amount)}</dd></div>
+    <Sum
+      class="rest"
+      name="Unforeseen"
+      detail="and going first"
+      amount={signed(ledger.unforeseen())}
+    />
+    <Sum class="total margin" name="Your margin" amount={signed(ledger.margin)}/>
+  </Sums>
 }
 
 view Part(name: Str, detail: Str, amount: Tenths) {
-  <div class="part"><dt>"{name} " <small>{detail}</small></dt><dd>{signed(amount)}</dd></div>
+  <Sum class="part" name={name} detail={detail} amount={signed(amount)}/>
 }
 
 fn accuracy(form: Form) -> Text { "{form.best_moves} of {form.turns} best" }

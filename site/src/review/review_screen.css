@@ -1,20 +1,10 @@
 .conferring { display: grid; justify-items: center; gap: 1rem; padding: 25vh 0 }
 .conferring progress { width: min(20rem, 80%) }
 
-.review { display: grid; grid-template-columns: minmax(0, 1fr) 23rem; gap: 0.75rem; margin-top: 1rem }
-.review > header, .whole { grid-column: 1 / -1 }
-header { display: flex; flex-wrap: wrap; align-items: center; justify-content: space-between; gap: 0.5rem 1rem }
-h2 { margin: 0; color: var(--brass); font-size: clamp(1.6rem, 4vw, 2.3rem); line-height: 1.15; outline: none }
 h3 { margin: 0 0 0.5rem; font-size: 1.15rem }
 .method { max-width: 46rem; margin: 0 auto; color: var(--faint); text-align: center }
 section :global(td:last-child), section :global(th:last-child) { padding-right: 1rem }
 .summary { margin: 0; font-size: 1.1rem }
-.panel { --row-background: var(--panel); min-width: 0; padding: 0.75rem 1rem; border: 1px solid var(--line); border-radius: 12px; background: var(--panel) }
-
-@media (max-width: 1000px) {
-  .review { grid-template-columns: minmax(0, 1fr) }
-  .panel { padding: 0.6rem }
-}
 
 /* On a tablet, the table's columns give up their set widths. */
 @media (768px < width < 1240px) {

@@ -27,7 +27,7 @@ pub view ReviewScreen(on.race_again) {
 
 pub view Conferring(done: Int, turns: Int, children: view() = view() {}) {
   <div class="conferring" role="status">
-    <h2>"The stewards are conferring…"</h2>
+    <h2 class="report-title">"The stewards are conferring…"</h2>
     <progress aria-label="Turns reviewed" max={turns} value={done}></progress>
     children()
   </div>
@@ -45,10 +45,10 @@ pub view Review(notes: List<Note>, race: Race, rival: Rival, children: view()) {
     Window.focus("practice")
   }
 
-  <div class="review">
-    <header>
+  <div class="review report">
+    <header class="bar">
       <div>
-        <h2 tabindex="-1" autofocus>
+        <h2 class="report-title" tabindex="-1" autofocus>
           if @is_given_up { "You gave up" } else { {headline(@ledger)} }
         </h2>
         <p class="summary">

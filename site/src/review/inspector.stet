@@ -75,7 +75,7 @@ pub view GradeBadge(grade: Grade) {
 fn judgment_words(assessment: Assessment) -> Text {
   if assessment.grade() == :best { return "The stewards found nothing better." }
   best = words.move_name(assessment.best().move)
-  if assessment.best().is_sure_win { return "{best} was a sure win." }
+  if assessment.passed_up_a_sure_win() { return "{best} was a sure win." }
   "{best} was worth {plain(assessment.cost())} lengths more."
 }
 

@@ -5,7 +5,8 @@ import ./search { Prospect, Tenths }
 import ./sure_win { is_sure_win, passes_up_a_sure_win }
 import ./turn { Decision, Turn }
 
-const stewards_depth = 4
+// The Engine searches just as deep, which is why its choice is always graded best.
+pub const stewards_depth = 4
 
 // Passing up a sure win is never free, even for a better margin.
 const least_cost_of_passing_up = 1
@@ -62,7 +63,7 @@ pub fn assess(decision: Decision) -> Assessment {
   claim is_permutation(result.options, search.prospects(decision.field, 4))
 
   var options = search.prospects(decision.field, stewards_depth)
-  options.sort_by(option => (not option.is_sure_win, -option.expected()))
+  options.sort_by(option => option.rank())
   chosen = options.first_where(option => option.move == decision.move)
     else panic("a decision's move is allowed")
   Assessment { decision, options, chosen }
@@ -97,7 +98,7 @@ pub fn Assessment.cost(self) -> Tenths {
 
   if @chosen.is_sure_win { return 0 }
   shortfall = @best().expected() - @chosen.expected()
-  if @best().is_sure_win { max(shortfall, least_cost_of_passing_up) } else { shortfall }
+  if @passed_up_a_sure_win() { max(shortfall, least_cost_of_passing_up) } else { shortfall }
 }
 
 pub fn Assessment.grade(self) -> Grade {
@@ -113,6 +114,11 @@ pub fn Assessment.grade(self) -> Grade {
 
   grade_for(@cost())
 }
+
+// However little it cost, passing up a sure win is never a good call.
+pub fn Assessment.is_good_call(self) -> Bool { not @is_poor_call() and not @passed_up_a_sure_win() }
+
+pub fn Assessment.is_poor_call(self) -> Bool { @grade() is :doubtful | :mistake }
 
 // Whatever the margins are, a sure win is never marked down, and passing them all up always is.
 pub proof fn a_sure_win_comes_first(decision: Decision, other: Move) {
@@ -138,7 +144,7 @@ pub proof fn luck_evens_out(assessment: Assessment) {
   claim 2 * total.abs() <= slot_count
 }
 
-pub proof fn a_sure_thing_has_no_luck(assessment: Assessment, turn: Turn) {
+pub proof fn a_move_with_no_risk_has_no_luck(assessment: Assessment, turn: Turn) {
   require turn.decision == assessment.decision and turn.decision.risk() == 0
   claim assessment.luck(turn.hiccuped()) == 0
 }

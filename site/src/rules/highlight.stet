@@ -41,11 +41,10 @@ pub fn Highlight.find(self, notes: [Note]) -> Int? {
 // How good an example of this kind of highlight a turn is. It isn't one at all unless this is
 // positive.
 fn Highlight.strength(self, note: Note) -> Int {
-  is_good = note.grade() is :best | :sound
+  (choice, cost, luck) = (note.assessment, note.cost(), note.luck())
   match self {
-    :costliest => note.cost()
-    :good_but_unlucky if note.assessment.passed_up_a_sure_win() => 0
-    :good_but_unlucky => if is_good { -note.luck() } else { 0 }
-    :poor_but_lucky => if is_good or note.luck() < note.cost() { 0 } else { note.luck() }
+    :costliest => cost
+    :good_but_unlucky => if choice.is_good_call() { -luck } else { 0 }
+    :poor_but_lucky => if choice.is_poor_call() and luck >= cost { luck } else { 0 }
   }
 }

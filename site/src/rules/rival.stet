@@ -1,7 +1,7 @@
 // The opponents. Each sees the field and nothing else.
 import json { Json }
 import ./field { Field }
-import ./grading { assess }
+import ./grading { assess, stewards_depth }
 import ./horse { max_heat }
 import ./move { Move, max_pressure }
 import ./search { prospects }
@@ -25,7 +25,7 @@ pub fn Rival.decide(self, field: Field) -> Decision? {
   best = match self {
     :jack => flat_out(field)
     :pym => prospects(field, 2).max_by(prospect => prospect.expected())?.move
-    :engine => prospects(field, 4).max_by(prospect => prospect.merit())?.move
+    :engine => prospects(field, stewards_depth).min_by(prospect => prospect.rank())?.move
   }
 
   Decision.of(field, try best)

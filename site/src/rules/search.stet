@@ -18,8 +18,8 @@ pub data Prospect { move: Move, risk: Risk, clean: Tenths, hiccup: Tenths, is_su
 
 pub fn Prospect.expected(self) -> Tenths { average(@risk, @clean, @hiccup) }
 
-// A sure win is better than any other move, whatever their margins.
-pub fn Prospect.merit(self) -> (Bool, Tenths) { (@is_sure_win, @expected()) }
+// The best move has the lowest rank. A sure win is better than any other, whatever their margins.
+pub fn Prospect.rank(self) -> (Bool, Tenths) { (not @is_sure_win, -@expected()) }
 
 pub fn prospect(field: Field, move: Move, depth: Depth) -> Prospect {
   claim result.move == move and result.risk == field.risk(move)

@@ -1,9 +1,12 @@
 import icons { Icon }
 import widgets/dialog
 import widgets/shortcuts
+import ./book/bell
 import ./book/book
 import ./book/book_screen { BookScreen }
+import ./book/outbox
 import ./book/shelf
+import ./book/volume
 import ./dialogs { NewRaceDialog, RulesDialog }
 import ./game/game
 import ./game/on_screen
@@ -32,8 +35,10 @@ claim never uses own_practice.save except [game.ride_again, game.take_turn, game
 claim never uses on_screen.show except [game.take_turn]
 
 // A race is only entered as it ends, and the book is only cleared once you've agreed.
-claim never uses shelf.enter except [game.start, game.take_turn, own_race.adopt]
+claim never uses outbox.enter except [game.start, game.take_turn, own_race.adopt]
+claim never uses shelf.add except [outbox.deliver, bell.catch_up]
 claim before shelf.clear() { dialog.confirm returned true }
+claim never uses volume.begin_next except [shelf.clear]
 
 // Sound off means silence, whichever handler or task wants to make a noise.
 claim before speaker.play(_) { sounds.is_on }

@@ -1,8 +1,13 @@
-// Tells the other tabs that a race has been stored.
+// All of this is a workaround. The shelf's records hear of another tab's by way of local storage,
+// so they miss any that are stored while that's full. A tab therefore rings when it has stored a
+// race, and the others look for what they missed.
 import browser
+import json
+import ./entry { Entry }
+import ./shelf
 
 // How often another tab has rung.
-pub var rings = 0
+var rings = 0
 
 var channel: BroadcastChannel? = none
 
@@ -17,4 +22,21 @@ task listen {
 
 pub fn ring() {
   if @channel is some(channel) { channel.post_message(none) }
+}
+
+task catch_up {
+  run while @rings > 0
+  restart on @rings
+
+  // The records get a moment to hear of it by themselves.
+  await sleep(250ms)
+  await until not shelf.is_loading
+  folder = "{shelf.records_name}/"
+  files = await Storage.files(folder) else return
+  for (path, file) in files {
+    key = path[folder.size..]
+    if shelf.has(key) { continue }
+    missed = json.try_decode<Entry>(await Files.read_text(file) else "") else continue
+    shelf.add(key, missed)
+  }
 }

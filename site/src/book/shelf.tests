@@ -1,6 +1,7 @@
 import json
 import random
 import test_tabs { BrowserTab, role, wait }
+import ../saved { SavedRace }
 import ../testing/races { first_turns, race_a, race_b, race_c, race_d }
 import ../testing/readings { entry_path, no_races, pressure, rows, saved_race, totals }
 import ../testing/steps {

@@ -4,7 +4,7 @@ import ./on_track
 import ./own_practice
 import ./own_race
 import ./preview
-import ../book/shelf
+import ../book/outbox
 import ../practice { Practice }
 import ../rules/move { Move }
 import ../rules/race { Race }
@@ -17,9 +17,9 @@ import ../sounds
 pub fn start(chosen: Rival) {
   // The race that's given up is entered, and no other is.
   spec left = old own_race.race
-  claim shelf.enter.calls.size
+  claim outbox.enter.calls.size
     == if left.turns.size > 0 and left.field.winner() is none { 1 } else { 0 }
-  claim before shelf.enter(given_up) { given_up == old own_race.saved }
+  claim before outbox.enter(given_up) { given_up == old own_race.saved }
 
   // No turn of a practice is carried into the new race.
   claim before own_race.save(fresh) { fresh.turns.is_empty() }
@@ -81,7 +81,7 @@ pub fn take_turn(decision: Decision) {
   }
 
   // No turn of a practice reaches the tab's own race, or the form book.
-  claim if ridden is not none { own_race.save never called and shelf.enter never called }
+  claim if ridden is not none { own_race.save never called and outbox.enter never called }
 
   // The spin is saved before it's shown, so a reload can't take a hiccup back.
   claim after SavedRace.plus(_, _) returned some(_) {
@@ -93,14 +93,16 @@ pub fn take_turn(decision: Decision) {
   }
 
   // A race is entered with its last spin, and not before.
-  claim shelf.enter.calls.size <= 1
-  claim before shelf.enter(entered) {
+  claim outbox.enter.calls.size <= 1
+  claim before outbox.enter(entered) {
     own_race.save(entered) called
       and if entered.replay() returns run { run.field.winner() is not none }
   }
 
   claim after own_race.save(latest) returned _ {
-    if latest.replay() returns run and run.field.winner() is not none { shelf.enter(latest) called }
+    if latest.replay() returns run and run.field.winner() is not none {
+      outbox.enter(latest) called
+    }
   }
 
   turn = wheel.spin(decision)

@@ -1,7 +1,7 @@
 // The tab's own race, as opposed to a practice. It's the only kind that the form book is given.
 import page
 import storage
-import ../book/shelf
+import ../book/outbox
 import ../rules/rival { Rival }
 import ../saved { SavedRace }
 
@@ -20,13 +20,13 @@ fn save(latest: SavedRace) { @kept.set(latest) }
 
 // Gives up the race if it's under way.
 pub fn start_afresh(against: Rival) {
-  if @is_under_way { shelf.enter(@saved) }
+  if @is_under_way { outbox.enter(@saved) }
   save(SavedRace { rival: against, id: page.uuid() })
 }
 
 pub fn advance_to(longer: SavedRace) {
   save(longer)
-  if longer.replay().field.winner() is not none { shelf.enter(longer) }
+  if longer.replay().field.winner() is not none { outbox.enter(longer) }
 }
 
 // A race has no id if the tab is new, or if it was saved before there was a form book.
@@ -46,5 +46,5 @@ fn give_id() { save(SavedRace { ..@saved, id: page.uuid() }) }
 
 fn enter_finished_old_save() {
   // If its id wasn't kept, each reload would enter it under another.
-  if @is_over and not @kept.has_failed { shelf.enter(@saved) }
+  if @is_over and not @kept.has_failed { outbox.enter(@saved) }
 }

@@ -15,6 +15,6 @@ task review_next_race {
 
   (some(key), some(race)) = (@next_key, @next_race) else panic("a listed race can be read")
   var notes = List<Note>()
-  for turn in race.turns { notes.push(await stewards.note_on(turn)) }
+  await stewards.go_through(race, note => notes.push(note))
   shelf.record(key, Findings.of(notes))
 }

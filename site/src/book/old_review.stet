@@ -12,10 +12,7 @@ pub view OldReview(race: Race, rival: Rival, on.back) {
     restart on race
 
     @notes = []
-    for turn in copy race.turns {
-      note = await stewards.note_on(turn)
-      @notes.push(note)
-    }
+    await stewards.go_through(race, note => @notes.push(note))
   }
 
   if @notes.map(note => note.turn) == race.turns {

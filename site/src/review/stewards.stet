@@ -2,6 +2,7 @@
 import ../background
 import ../game/on_screen
 import ../game/on_track
+import ../rules/race { Race }
 import ../rules/review { Note }
 import ../rules/turn { Turn }
 
@@ -25,14 +26,16 @@ task confer {
   run while on_screen.winner is not none
   restart on on_track.race
 
-  for turn in copy on_track.race.turns {
-    note = await note_on(turn)
-    @notes.push(note)
-  }
+  await go_through(on_track.race, note => @notes.push(note))
+}
+
+// Reviews a race's turns in order, and hands over each note as soon as it's made.
+pub fn go_through(race: Race, receive: fn(Note)) {
+  for turn in race.turns { receive(await note_on(turn)) }
 }
 
 // The form book asks about this tab's race too, and needn't have it searched twice.
-pub fn note_on(turn: Turn) -> Note {
+fn note_on(turn: Turn) -> Note {
   if @notes.first_where(note => note.turn == turn) is some(known) { return known }
   await background.run(() => Note(turn))
 }

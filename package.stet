@@ -15,6 +15,6 @@ limits site
   only site/src/dialogs may use site/src/game/game.start
   only site/src/app, site/src/play/stable may use site/src/game/game.choose
   // A review can start a practice, which leaves the race as it was.
-  only site/src/review/review_screen may use site/src/game/game.ride_again
+  only site/src/review/race_review may use site/src/game/game.ride_again
 
 ui site/

@@ -1,7 +1,7 @@
 // The running totals of judgment and luck, race by race.
 import ./listing { Numbered }
 import ./tally { running_totals }
-import ../review/chart { Legend, Lines, Plot, Tick }
+import ../report/plot { Legend, Lines, Plot, Tick }
 import ../screen
 
 const most_ticks = 10

@@ -1,5 +1,6 @@
 // The whole review of a race in the form book. The stewards go over it afresh.
-import ../review/review_screen { Conferring, Review }
+import ../review/conferring { Conferring }
+import ../review/race_review { Review }
 import ../review/stewards
 import ../rules/race { Race }
 import ../rules/review { Note }

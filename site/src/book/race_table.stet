@@ -3,7 +3,7 @@ import fields
 import extra/data_table
 import ./book
 import ./listing { Ending, Numbered }
-import ../review/figures { signed, two_places }
+import ../report/figures { signed, two_places }
 
 data Row {
   key: Text,

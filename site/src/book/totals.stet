@@ -1,7 +1,7 @@
 // What the form book's reviewed races add up to.
 import ./tally { Tally, latest_ten, total }
+import ../report/figures { plain, signed, two_places }
 import ../report/sums { Sum, Sums }
-import ../review/figures { plain, signed, two_places }
 
 pub view Totals(tallies: List<Tally>) {
   live sum = total(tallies)

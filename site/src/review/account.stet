@@ -1,5 +1,5 @@
 // The sum that leads from choices and spins to the winning margin.
-import ./figures { plain, signed }
+import ../report/figures { plain, signed }
 import ../report/sums { Sum, Sums }
 import ../rules/review { Ledger, Note }
 import ../rules/search { Tenths }

@@ -1,35 +1,11 @@
-.judgment { --series: var(--judgment) }
-.luck { --series: var(--luck) }
-
-.legend { display: flex; flex-wrap: wrap; align-items: baseline; gap: 0.1rem 1rem }
-h3 { margin: 0 auto 0 0; font-size: 1.15rem }
-.legend i { display: inline-block; width: 1.1rem; height: 4px; margin: 0 0.35rem 0.2em 0; border-radius: 2px; background: var(--series) }
 .dots { color: var(--faint); font-size: 0.85rem; white-space: pre }
-
-.chart { display: block; width: 100% }
-.rule { stroke: #ffffff14 }
-.rule.zero { stroke: #fff7 }
-text { fill: var(--faint); font-size: 12px; text-anchor: middle }
-.amount { text-anchor: end }
-.line { fill: none; stroke: var(--series); stroke-width: 2.5; stroke-linejoin: round }
-.area { fill: var(--series); opacity: 0.12 }
 .hiccup { fill: var(--panel); stroke: var(--series); stroke-width: 2; pointer-events: none }
 .mistake { fill: var(--series); pointer-events: none }
 .turn { fill: transparent; cursor: pointer }
 .turn:hover { fill: #ffffff12 }
 .turn.selected { fill: #ffffff22 }
 
-/* A theme's colors may be much alike, so luck is dashed too. */
 @media (forced-colors: active) {
-  .judgment { --series: CanvasText }
-  .luck { --series: LinkText }
-  .legend i { width: 1.6rem; height: 0; border-top: 3px solid var(--series); border-radius: 0; background: none }
-  .legend .luck i { border-top-style: dashed }
-  .line { stroke-width: 3 }
-  .line.luck { stroke-dasharray: 6 3 }
-  .rule { stroke: CanvasText; stroke-dasharray: 1 5 }
-  .rule.zero { stroke: CanvasText; stroke-width: 1.5; stroke-dasharray: none }
-  text { fill: CanvasText }
   .hiccup { fill: Canvas }
   .turn:hover, .turn.selected { fill: Highlight; fill-opacity: 0.2 }
   .turn.selected { stroke: Highlight; stroke-width: 2 }

@@ -1,5 +1,5 @@
 // The words at the top of the review.
-import ./figures { plain }
+import ../report/figures { plain }
 import ../rules/move { Side }
 import ../rules/review { Ledger }
 import ../rules/search { Tenths }

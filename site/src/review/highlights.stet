@@ -1,5 +1,5 @@
 // Shortcuts to the turns that are most worth a second look.
-import ./figures { plain }
+import ../report/figures { plain }
 import ../rules/highlight { Highlight }
 import ../rules/review { Note }
 

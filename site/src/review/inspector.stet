@@ -1,7 +1,7 @@
 // One turn under the magnifying glass: what was known, what was chosen, and how the wheel fell.
 import icons { Icon }
-import ./figures { plain, signed }
 import ./options { Options }
+import ../report/figures { plain, signed }
 import ../rules/grading { Assessment, Grade }
 import ../rules/review { Note }
 import ../screen

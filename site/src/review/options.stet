@@ -1,5 +1,5 @@
 // Every move that could have been made on one turn, and what the search expected of each.
-import ./figures { signed }
+import ../report/figures { signed }
 import ../rules/grading { Assessment }
 import ../rules/horse { percent }
 import ../rules/search { Prospect, Tenths }

@@ -1,5 +1,5 @@
 import test_tabs { css, role }
-import ./figures { plain }
+import ../report/figures { plain }
 import ../testing/races { baffling_race, cursed_race, race_b, race_f, short_race }
 import ../testing/readings { tenths, what_best_means }
 import ../testing/steps {

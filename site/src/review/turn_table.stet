@@ -1,8 +1,8 @@
 // Every turn of the race, in a table that can be sorted.
 import fields
 import extra/data_table
-import ./figures { signed }
 import ./inspector { GradeBadge }
+import ../report/figures { signed }
 import ../rules/grading { Grade }
 import ../rules/horse { percent }
 import ../rules/review { Note }

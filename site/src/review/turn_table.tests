@@ -1,5 +1,5 @@
 import test_tabs { css }
-import ./figures { plain }
+import ../report/figures { plain }
 import ../testing/races { baffling_race, short_race }
 import ../testing/readings { tenths }
 import ../testing/steps { open_review }

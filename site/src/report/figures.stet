@@ -1,4 +1,4 @@
-// How the review writes its numbers.
+// How the review and the form book write their numbers.
 import ../rules/search { Tenths }
 
 pub fn plain(tenths: Tenths) -> Text { "{tenths.abs() / 10}.{tenths.abs() % 10}" }

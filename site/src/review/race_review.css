@@ -1,6 +1,3 @@
-.conferring { display: grid; justify-items: center; gap: 1rem; padding: 25vh 0 }
-.conferring progress { width: min(20rem, 80%) }
-
 h3 { margin: 0 0 0.5rem; font-size: 1.15rem }
 .method { max-width: 46rem; margin: 0 auto; color: var(--faint); text-align: center }
 section :global(td:last-child), section :global(th:last-child) { padding-right: 1rem }
@@ -17,10 +14,4 @@ section :global(td:last-child), section :global(th:last-child) { padding-right: 
   .panel :global(td:not(:first-child, .card-top)) { padding-inline: 4.4rem 0 }
   .panel :global(td:not(:first-child, .card-top)::before) { width: 4.4rem; margin-inline-start: -4.4rem }
   .panel :global(td.paired) { flex: 1 1 40%; white-space: nowrap }
-}
-
-@media (forced-colors: active) {
-  .conferring progress { appearance: none; box-sizing: content-box; border: 1px solid CanvasText }
-  progress::-webkit-progress-value { background: CanvasText }
-  progress::-moz-progress-bar { background: CanvasText }
 }

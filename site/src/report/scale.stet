@@ -1,4 +1,4 @@
-// The chart's vertical axis.
+// A plot's vertical axis.
 import ../rules/search { Tenths }
 
 // It always takes in zero, and its ends are whole numbers of steps.

@@ -1,7 +1,7 @@
 import test_tabs { css, open_blank_tab, open_tab, role, wait }
 import ./testing/fields { stride }
 import ./testing/races { written }
-import ./testing/readings { positions, pressure, rows, saved_race, totals, vent }
+import ./testing/readings { positions, pressure_button, rows, saved_race, totals, vent_button }
 import ./testing/steps { open_race, quiet_tab }
 
 with test_tabs
@@ -15,13 +15,13 @@ test "the race starts with four horses in the gate, and the odds on the buttons"
     == ["0% hiccup", "5% hiccup", "15% hiccup", "25% hiccup", "no risk"]
   expect tab.texts(css(".kettle .warming"))
     == ["heat to 1", "heat to 2", "heat to 3", "heat to 4", "already cold"]
-  expect tab.is_disabled(vent("kettle")) and tab.is_enabled(pressure("kettle", 4))
+  expect tab.is_disabled(vent_button("kettle")) and tab.is_enabled(pressure_button("kettle", 4))
 }
 
 test "you move, the rival answers, and heat raises the odds" {
   tab = open_tab("/")
-  tab.click(pressure("kettle", 1))
-  expect tab.is_disabled(pressure("piston", 1))
+  tab.click(pressure_button("kettle", 1))
+  expect tab.is_disabled(pressure_button("piston", 1))
   wait(5s)
   [yours, theirs] = tab.texts(css("[role=log] p")) else panic("there should be two lines")
   expect yours == "Kettle trots to 3."
@@ -33,12 +33,12 @@ test "you move, the rival answers, and heat raises the odds" {
     == ["5% hiccup", "10% hiccup", "20% hiccup", "30% hiccup", "no risk"]
   cinder = if theirs == "Cinder thunders to 6." { "at 6" } else { "in the gate" }
   expect tab.texts(css(".rival-horse")) == ["Cinder {cinder} Heat 4", "Rivet in the gate Heat 0"]
-  expect tab.is_visible("Your turn") and tab.is_enabled(vent("kettle"))
+  expect tab.is_visible("Your turn") and tab.is_enabled(vent_button("kettle"))
 }
 
 test "the wheel shows the odds of the button, and nothing is told until it stops" {
   tab = open_tab("/")
-  tab.click(pressure("piston", 4))
+  tab.click(pressure_button("piston", 4))
   wait(500ms)
   expect tab.count(css(".slot")) == 20 and tab.count(css(".slot.red")) == 5
   expect tab.texts(css(".dial .percent")) == ["25%"]
@@ -51,19 +51,19 @@ test "the wheel shows the odds of the button, and nothing is told until it stops
 
 test "a double click takes one turn" {
   tab = open_tab("/")
-  tab.double_click(pressure("kettle", 1))
+  tab.double_click(pressure_button("kettle", 1))
   wait(10s)
   expect tab.texts(css(".kettle .heat")).last() == some("Heat 1")
 }
 
 test "pointing at a button chalks its stride, and sets the wheel without a needle" {
   tab = open_tab("/")
-  tab.hover(pressure("kettle", 3))
+  tab.hover(pressure_button("kettle", 3))
   expect tab.count(css(".slot.red")) == 3 and tab.count(css(".needle")) == 0
   expect tab.attribute(css(".mark.stride"), "cx") == tab.attribute(css(".number", text: "5"), "x")
-  tab.hover(vent("kettle"))
+  tab.hover(vent_button("kettle"))
   expect tab.count(css(".plan")) == 0 and tab.count(css(".slot.red")) == 0
-  tab.focus(pressure("piston", 4))
+  tab.focus(pressure_button("piston", 4))
   expect tab.count(css(".plan.piston")) == 1 and tab.count(css(".slot.red")) == 5
 }
 
@@ -73,9 +73,9 @@ test "the buttons warn of kicks, and a vent blows a neighbor aside" {
   expect tab.texts(css(".kettle .effect > span"))
     == List<Text>.filled(4, "may kick Cinder") + ["blows Cinder"]
   expect tab.texts(css(".piston .effect > span")) == ["jostles Kettle", "blows Cinder"]
-  tab.hover(pressure("kettle", 2))
+  tab.hover(pressure_button("kettle", 2))
   expect tab.attribute(css(".mark.kick"), "cx") == tab.attribute(css(".number", text: "2"), "x")
-  tab.click(vent("kettle"))
+  tab.click(vent_button("kettle"))
   wait(1s)
   expect positions(tab).contains("Cinder is on the verge at 5.")
   expect tab.texts(css(".horse-card .heat")) == ["Heat 0", "Heat 1"]
@@ -83,7 +83,7 @@ test "the buttons warn of kicks, and a vent blows a neighbor aside" {
 
 test "a reload in the middle of a spin keeps that spin, and the rival still answers" {
   tab = open_tab("/")
-  tab.click(pressure("kettle", 4))
+  tab.click(pressure_button("kettle", 4))
   spun = saved_race(tab).turns
   tab.reload()
   wait(5s)
@@ -94,7 +94,7 @@ test "a reload in the middle of a spin keeps that spin, and the rival still answ
 test "a second tab has a race of its own" {
   first = open_tab("/")
   second = open_tab("/")
-  first.click(pressure("kettle", 1))
+  first.click(pressure_button("kettle", 1))
   wait(5s)
   expect saved_race(first).turns.size == 2
   expect positions(second).starts_with("Kettle is in the gate.")
@@ -105,7 +105,7 @@ test "a damaged save starts a new race, and a full browser doesn't stop one" {
   tab.store(:tab, "race", `{"turns":[{"slot":99}]}`)
   tab.visit("/")
   tab.set_storage_full(true)
-  tab.click(pressure("kettle", 1))
+  tab.click(pressure_button("kettle", 1))
   wait(5s)
   expect positions(tab).starts_with("Kettle is at 3.") and tab.is_visible("Your turn")
 }
@@ -113,7 +113,7 @@ test "a damaged save starts a new race, and a full browser doesn't stop one" {
 test "turns that a full browser refuses outlast a look at another tab, and the player is told" {
   tab = open_race(written(:jack, ["Kettle 1; Cinder 1"]))
   tab.set_storage_full(true)
-  tab.click(pressure("piston", 1))
+  tab.click(pressure_button("piston", 1))
   wait(5s)
   seen = positions(tab)
   expect not seen.contains("Piston is in the gate.") and saved_race(tab).turns.size == 2
@@ -126,7 +126,7 @@ test "turns that a full browser refuses outlast a look at another tab, and the p
 
 test "a new race starts clean, even while a turn is playing or the rival is thinking" {
   tab = open_tab("/")
-  tab.click(pressure("kettle", 1))
+  tab.click(pressure_button("kettle", 1))
   wait(each(300ms, 1s, 1800ms))
   tab.click("New race")
   expect tab.is_visible("This gives up the race that you’re in.")

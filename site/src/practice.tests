@@ -2,7 +2,8 @@ import json
 import test_tabs { BrowserTab, becomes_true, css, role, wait }
 import ./testing/races { first_turns, race_a, race_b, written }
 import ./testing/readings {
-  no_races, positions, pressure, rows, saved_practice, saved_race, totals, vent, what_best_means,
+  no_races, positions, pressure_button, rows, saved_practice, saved_race, totals, vent_button,
+  what_best_means,
 }
 import ./testing/steps {
   ask_stewards, inspect, load, open_book, open_old, quiet_tab, run, start_another, tab_to,
@@ -33,8 +34,8 @@ fn ride(tab: BrowserTab, turns: Str) {
       if runner.side == :you {
         expect becomes_true(10s, () => tab.is_visible("Your turn"))
         tab.click(match wanted.move.order {
-          :stride(level) => pressure(runner.name, level)
-          :vent => vent(runner.name)
+          :stride(level) => pressure_button(runner.name, level)
+          :vent => vent_button(runner.name)
         })
       }
 
@@ -50,7 +51,9 @@ fn ride(tab: BrowserTab, turns: Str) {
 
 fn ride_to_finish(tab: BrowserTab) {
   while tab.count(css(".finish")) == 0 {
-    tab.click(pressure(if tab.count(css(".kettle .order")) > 0 { "kettle" } else { "piston" }, 2))
+    tab.click(
+      pressure_button(if tab.count(css(".kettle .order")) > 0 { "kettle" } else { "piston" }, 2)
+    )
     wait(6s)
   }
 }

@@ -3,7 +3,9 @@ import test_tabs { BrowserTab, css, role, wait }
 import ./entry { Entry, Findings }
 import ../saved { SavedRace }
 import ../testing/races { first_turns, notes_on, race_a, race_b, race_c }
-import ../testing/readings { entry_path, no_races, pressure, read_line, rows, saved_race, totals }
+import ../testing/readings {
+  entry_path, no_races, pressure_button, read_line, rows, saved_race, totals,
+}
 import ../testing/steps {
   await_stewards, load, open_book, quiet_tab, start_another, tab_to, three_races,
 }
@@ -133,7 +135,7 @@ test "the rival takes one turn, and no more, while you look through the book" {
 fn book_of(count: Int) -> BrowserTab {
   tab = quiet_tab()
   for _ in 0..count {
-    tab.click(pressure("kettle", 1))
+    tab.click(pressure_button("kettle", 1))
     start_another(tab)
   }
 

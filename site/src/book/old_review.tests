@@ -1,6 +1,6 @@
 import test_tabs { css, wait }
 import ../testing/races { race_a, race_b, written }
-import ../testing/readings { pressure, rows, saved_race }
+import ../testing/readings { pressure_button, rows, saved_race }
 import ../testing/steps {
   await_stewards, load, open_book, open_old, quiet_tab, start_another, three_races,
 }
@@ -10,7 +10,7 @@ with test_tabs
 test "old races open with their own rivals and results, and mine is left alone" {
   set_time_limit(120s)
   tab = three_races()
-  tab.click(pressure("kettle", 4))
+  tab.click(pressure_button("kettle", 4))
   wait(6s)
   mine = saved_race(tab)
   expect mine.rival == :engine and mine.turns.size == 2

@@ -3,7 +3,7 @@ import random
 import test_tabs { BrowserTab, role, wait }
 import ../saved { SavedRace }
 import ../testing/races { first_turns, race_a, race_b, race_c, race_d }
-import ../testing/readings { entry_path, no_races, pressure, rows, saved_race, totals }
+import ../testing/readings { entry_path, no_races, pressure_button, rows, saved_race, totals }
 import ../testing/steps {
   await_stewards, duplicate_of, load, open_book, quiet_tab, run, start_another,
 }
@@ -197,7 +197,7 @@ test "if the browser won't store an entry, the page says so, races on, and store
   expect not tab.is_visible(role(:alert))
   tab.set_storage_full(true)
   start_another(tab)
-  tab.click(pressure("kettle", 1))
+  tab.click(pressure_button("kettle", 1))
   wait(5s)
   expect tab.has_text(role(:alert), "wouldn’t store the form book") and tab.is_visible("Your turn")
   expect stored_entry(tab, given_up) is none
@@ -263,7 +263,7 @@ test "a tab that's duplicated in a race adds its own only if its turns differ" {
   set_time_limit(120s)
   tabs = [quiet_tab(), quiet_tab(), quiet_tab()]
   for tab in tabs { load(tab, SavedRace { ..race_c(), id: "shared" }) }
-  tabs[2].click(pressure("piston", 1))
+  tabs[2].click(pressure_button("piston", 1))
   for tab in tabs { start_another(tab) }
   open_book(tabs[0])
   expect rows(tabs[0]).size == 2
@@ -271,7 +271,7 @@ test "a tab that's duplicated in a race adds its own only if its turns differ" {
 
 // Gives one order, and gives up before the rival answers.
 fn trot_and_give_up(tab: BrowserTab, horse: Str) {
-  tab.click(pressure(horse, 1))
+  tab.click(pressure_button(horse, 1))
   start_another(tab)
 }
 
@@ -353,7 +353,7 @@ fn finish_together(first: BrowserTab, second: BrowserTab) -> Bool {
   load(first, first_turns(race_a(), 16))
   load(second, first_turns(race_b(), 19))
   wait(360ms)
-  first.click(pressure("piston", 3))
+  first.click(pressure_button("piston", 3))
   wait(100ms)
   [first, second].all(tab => saved_race(tab).replay().field.winner() is not none)
 }

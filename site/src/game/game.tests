@@ -2,7 +2,7 @@ import test_tabs { BrowserTab, open_blank_tab, open_tab, wait }
 import ../rules/move { Side }
 import ../rules/turn { Turn }
 import ../testing/races { followed_by, written }
-import ../testing/readings { pressure, saved_race }
+import ../testing/readings { pressure_button, saved_race }
 import ../testing/steps { duplicate_of, load, open_race, quiet_tab, start_another }
 
 with test_tabs
@@ -13,7 +13,7 @@ fn warm_race() -> SavedRace { written(:jack, ["Kettle 4; Cinder 4; Piston 4; Riv
 // Takes the race up again, and returns the turn that comes next.
 fn next_turn(tab: BrowserTab, race: SavedRace) -> Turn {
   load(tab, race)
-  if race.turns.size % 2 == 0 { tab.click(pressure("kettle", 4)) } else { wait(500ms) }
+  if race.turns.size % 2 == 0 { tab.click(pressure_button("kettle", 4)) } else { wait(500ms) }
   saved_race(tab).replay().turns[race.turns.size]
 }
 
@@ -46,7 +46,9 @@ test "all through a race, the rival that you picked plays the move that it decid
   start_another(tab, rival: picked)
   var run = Race()
   while run.field.winner() is none {
-    tab.click(pressure(if run.field.horse(:kettle).is_home() { "piston" } else { "kettle" }, 2))
+    tab.click(
+      pressure_button(if run.field.horse(:kettle).is_home() { "piston" } else { "kettle" }, 2)
+    )
     wait(6s)
     run = saved_race(tab).replay()
   }
@@ -58,7 +60,7 @@ test "all through a race, the rival that you picked plays the move that it decid
 
 test "a race keeps its id through turns and reloads, and a new one gets another" {
   tab = open_tab("/")
-  tab.click(pressure("kettle", 1))
+  tab.click(pressure_button("kettle", 1))
   first = saved_race(tab).id
   tab.reload()
   wait(5s)
@@ -101,7 +103,7 @@ test "however a tab came by its race, a duplicate has the same one, and a separa
   go_through(tab, prelude)
   go_through(separate, prelude)
   duplicate = duplicate_of(tab)
-  for rider in [tab, duplicate, separate] { rider.click(pressure("kettle", 1)) }
+  for rider in [tab, duplicate, separate] { rider.click(pressure_button("kettle", 1)) }
   expect saved_race(duplicate).id == saved_race(tab).id
   expect saved_race(separate).id != saved_race(tab).id
 }

@@ -2,7 +2,7 @@ import test_tabs { BrowserTab, becomes_true, css, open_tab, wait }
 import ../rules/rival { Rival }
 import ../saved { SavedRace }
 import ../testing/races { baffling_race, first_turns, short_race, three_on_the_verge }
-import ../testing/readings { positions, pressure, saved_race, tenths, vent }
+import ../testing/readings { positions, pressure_button, saved_race, tenths, vent_button }
 import ../testing/steps { ask_stewards, open_race, open_review }
 
 with test_tabs
@@ -11,8 +11,8 @@ with test_tabs
 fn next_order(tab: BrowserTab, round: Int) -> Text {
   running = ["kettle", "piston"].filter(horse => tab.count(css(".{horse} .order")) > 0)
   horse = running[round % running.size]
-  order = pressure(horse, 1 + round % 4)
-  if shown_odds(tab, order) >= 50 { vent(horse) } else { order }
+  order = pressure_button(horse, 1 + round % 4)
+  if shown_odds(tab, order) >= 50 { vent_button(horse) } else { order }
 }
 
 fn shown_odds(tab: BrowserTab, button: Str) -> Int {
@@ -66,7 +66,7 @@ test "the second race gets a review of its own" {
 test "with reduced motion, a move shows at once" {
   tab = open_tab("/")
   tab.set_reduced_motion(true)
-  tab.click(pressure("kettle", 1))
+  tab.click(pressure_button("kettle", 1))
   expect positions(tab).starts_with("Kettle is at 3.")
   wait(1s)
   expect tab.is_visible("Your turn")

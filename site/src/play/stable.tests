@@ -4,7 +4,7 @@ import ../rules/turn { Slot, Turn }
 import ../saved { SavedRace }
 import ../testing/fields { decide }
 import ../testing/races { first_turns, race_a, short_race, written }
-import ../testing/readings { pressure, vent }
+import ../testing/readings { pressure_button, vent_button }
 import ../testing/steps { open_race }
 
 with test_tabs
@@ -71,14 +71,14 @@ test "a horse on the verge is offered shorter strides, at the same odds" {
   expect tab.texts(css(".piston .order b")) == ["+1", "+2", "+3", "+4", "Vent"]
   expect tab.texts(css(".piston .odds"))
     == ["15% hiccup", "20% hiccup", "30% hiccup", "40% hiccup", "no risk"]
-  tab.hover(pressure("piston", 2))
+  tab.hover(pressure_button("piston", 2))
   expect tab.attribute(css(".mark.stride"), "cx") == tab.attribute(css(".number", text: "7"), "x")
 }
 
 test "a vent between both of the rival's horses says that it blows both, and does" {
   tab = open_race(written(:jack, ["Kettle 3, hiccup; Cinder 4; Piston 4; Rivet 4"]))
   expect tab.texts(css(".piston .order:last-child .effect > span")) == ["blows both"]
-  tab.click(vent("piston"))
+  tab.click(vent_button("piston"))
   expect tab.texts(css("[role=log] p"))[1] == "Piston vents, and blows Cinder and Rivet aside."
 }
 
@@ -118,7 +118,7 @@ test "a horse on the verge isn't jostled" {
 test "both warnings fit on their button, one above the other" {
   tab = open_race(crowded_race("Cinder 2, hiccup"))
   tab.resize(each(390, 1280), 800)
-  button = tab.bounding_box(pressure("kettle", 2))
+  button = tab.bounding_box(pressure_button("kettle", 2))
   [jostle, kick] = tab.bounding_boxes(css(".kettle .order:nth-child(2) .effect > span"))
     else panic("there are two warnings")
   expect jostle.y + jostle.height <= kick.y + 0.1

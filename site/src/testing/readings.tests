@@ -8,9 +8,9 @@ import ../saved { SavedRace }
 pub const no_races = "No races here yet. Each one is entered when you finish it or give it up."
 pub const what_best_means = "Sure wins aside, the best choice is the one with the best expected margin, which isn't always the one that's likeliest to win."
 
-pub fn pressure(horse: Str, level: Int) -> Text { css(".{horse} .order:nth-child({level})") }
+pub fn pressure_button(horse: Str, level: Int) -> Text { css(".{horse} .order:nth-child({level})") }
 
-pub fn vent(horse: Str) -> Text { css(".{horse} .order:last-child") }
+pub fn vent_button(horse: Str) -> Text { css(".{horse} .order:last-child") }
 
 // Where the picture says that the horses are.
 pub fn positions(tab: BrowserTab) -> Text { tab.name_of(css(".stage > svg")) }

@@ -2,7 +2,7 @@
 import json
 import test_tabs { BrowserTab, becomes_true, css, open_blank_tab, wait }
 import ./races { first_turns, race_a, race_b, race_c }
-import ./readings { pressure, saved_race }
+import ./readings { pressure_button, saved_race }
 import ../rules/rival { Rival }
 import ../saved { SavedRace }
 
@@ -52,7 +52,7 @@ pub fn run(tab: BrowserTab, race: SavedRace) {
   loop {
     load(tab, first_turns(race, race.turns.size - 1))
     if final.runner.side == :you and final.order is :stride(level) {
-      tab.click(pressure(final.runner.name, level))
+      tab.click(pressure_button(final.runner.name, level))
     }
 
     wait(500ms)

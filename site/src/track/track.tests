@@ -2,7 +2,7 @@ import random
 import test_tabs { BoundingBox, BrowserTab, css, wait }
 import ../saved { SavedRace, SavedTurn }
 import ../testing/races { spun, three_on_the_verge }
-import ../testing/readings { pressure, saved_race }
+import ../testing/readings { pressure_button, saved_race }
 import ../testing/steps { open_race }
 
 with test_tabs
@@ -105,7 +105,7 @@ fn drawn(tab: BrowserTab) -> List<Text?> {
 test "while the wheel spins, no horse or tag makes room for what's coming" {
   tab = open_race(three_on_the_verge())
   before = drawn(tab)
-  tab.click(pressure("piston", 3))
+  tab.click(pressure_button("piston", 3))
   wait(500ms)
   expect drawn(tab) == before
   expect tab.count(css(".tether")) == 3

@@ -2,7 +2,7 @@ import test_tabs { css, open_blank_tab, open_tab, role, wait }
 import ./testing/fields { stride }
 import ./testing/races { written }
 import ./testing/readings { positions, pressure_button, rows, saved_race, totals, vent_button }
-import ./testing/steps { open_race, quiet_tab }
+import ./testing/steps { ask_stewards, inspect, open_race, quiet_tab, ride_to_finish }
 
 with test_tabs
 
@@ -202,6 +202,22 @@ test "you can't move while the rival's wheel is still spinning" {
   expect tab.is_visible("Cinder, pressure 4") and saved_race(tab).turns.size == 2
   tab.press("1")
   expect saved_race(tab).turns.size == 2
+}
+
+test "the first race in README.md goes as it says" {
+  set_time_limit(120s)
+  tab = quiet_tab()
+  tab.click(pressure_button("kettle", 1))
+  wait(6s)
+  expect tab.texts(css("[role=log] p"))[0] == "Kettle trots to 3."
+  expect tab.texts(css(".kettle .odds"))[0] == "5% hiccup"
+  ride_to_finish(tab)
+  ask_stewards(tab)
+  inspect(tab, 1)
+  expect tab.texts(css(".findings p")) == [
+    "Sound Kettle, pressure 4 was worth 0.4 lengths more.",
+    "Kettle trots to 3. No luck came into it.",
+  ]
 }
 
 // Each line is a key and its value, just as the page of that date stored them. Its book has A, B

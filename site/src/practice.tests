@@ -6,8 +6,8 @@ import ./testing/readings {
   what_best_means,
 }
 import ./testing/steps {
-  ask_stewards, inspect, load, open_book, open_old, quiet_tab, run, start_another, tab_to,
-  three_races,
+  ask_stewards, inspect, load, open_book, open_old, quiet_tab, ride_to_finish, run, start_another,
+  tab_to, three_races,
 }
 
 const ride_again = "Ride again from here"
@@ -46,15 +46,6 @@ fn ride(tab: BrowserTab, turns: Str) {
       tab.store(:tab, "practice", json.encode(before), is_heard: false)
       tab.reload()
     }
-  }
-}
-
-fn ride_to_finish(tab: BrowserTab) {
-  while tab.count(css(".finish")) == 0 {
-    tab.click(
-      pressure_button(if tab.count(css(".kettle .order")) > 0 { "kettle" } else { "piston" }, 2)
-    )
-    wait(6s)
   }
 }
 

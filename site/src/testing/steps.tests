@@ -61,6 +61,16 @@ pub fn run(tab: BrowserTab, race: SavedRace) {
   }
 }
 
+// Gives Kettle pressure 2 on every turn, and then Piston.
+pub fn ride_to_finish(tab: BrowserTab) {
+  while tab.count(css(".finish")) == 0 {
+    tab.click(
+      pressure_button(if tab.count(css(".kettle .order")) > 0 { "kettle" } else { "piston" }, 2)
+    )
+    wait(6s)
+  }
+}
+
 pub fn start_another(tab: BrowserTab, rival: Rival = :jack) {
   tab.click("New race")
   tab.click("Race {rival.label}")
